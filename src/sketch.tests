@@ -1,0 +1,27 @@
+// Builds art folders for tests from a short description.
+import ./tree { FileId, Tree }
+
+// Each line is a picture's path, "PATH empty", "PATH pipe", "PATH -> TARGET" for a symbolic link,
+// or "PATH = EARLIER_PATH" for a hard link. The art folder is /game/art.
+pub fn tree_of(lines: [Str]) -> Tree {
+  var art = Tree.new("/game/art")
+  for inode, line in lines {
+    words = line.words().list()
+    path = words[0]
+    for at, byte in path.bytes {
+      if byte == '/' { art.add(path[..at], :folder) }
+    }
+
+    id = FileId { device: 1, inode }
+    match words[1..] {
+      [] => art.add(path, :file(id, 100))
+      ["empty"] => art.add(path, :file(id, 0))
+      ["pipe"] => art.add(path, :special)
+      ["->", target] => art.add(path, :link(target))
+      ["=", earlier] => art.add(path, art.nodes[earlier])
+      else => panic("a sketch has a line that means nothing")
+    }
+  }
+
+  art
+}

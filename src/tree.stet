@@ -1,0 +1,133 @@
+// The art folder as it was when it was listed, and where each name in it leads.
+//
+// A path here is relative to the art folder. A *real* path has no link, `.` or `..` on the way.
+
+// Linux gives up on a path after following this many links.
+const max_links = 40
+
+// Names that are hard links of one file have the same id.
+pub data FileId { device: Int, inode: Int }
+
+pub type Node =
+  | folder
+  | file(id: FileId, size: Int)
+  | link(target: Text)
+  | special  // a pipe, a socket or a device
+
+pub type Tree {
+  root: List<Text>,  // the names in the art folder's own absolute, real path
+  pub readonly nodes: Map<Text, Node> = Map(),  // by real path
+  pub readonly homes: Map<FileId, List<Text>> = Map(),  // the top folders that hold each file
+}
+  // None of a file's hard links is overlooked.
+  claim every path, node in @nodes {
+    if node is :file(id, _) {
+      @homes.get(id) is some(folders) and folders.has(top_folder(path))
+    }
+  }
+
+// What a program would find if it opened a name. Each Text is a real path.
+pub type Target =
+  | nothing  // there's no such name, or it's a link that dangles or loops
+  | picture(Text)
+  | placeholder(Text)
+  | folder(Text)
+  | special(Text)
+  | outside  // a link leaves the art folder
+
+pub data Lookup {
+  target: Target,
+  // The real paths at which a newly saved file would become the target: the name itself, and then
+  // each place that its links lead to.
+  trail: List<Text>,
+}
+
+// The first name in a path, which is a language's folder or a shared one.
+pub fn top_folder(path: Str) -> Text { path.cut('/').0 }
+
+pub fn Tree.new(real_root: Str) -> Tree {
+  Tree { root: names_in(real_root).filter(name => not name.is_empty()) }
+}
+
+pub fn Tree.add(edit self, path: Str, take node: Node) {
+  if node is :file(id, _) { @homes.get_or_insert(id, []).push_unique(top_folder(path)) }
+  @nodes[path] = node
+}
+
+// Follows a path a name at a time, as the kernel does.
+pub fn Tree.look_up(self, path: Str) -> Lookup {
+  // A picture is a regular file in the art folder, and is never empty.
+  claim if result.target is :picture(file) { @nodes.get(file) is some(:file(_, size)) and size > 0 }
+
+  var pending = names_in(path).reversed(), trail = List<Text>()
+  var position = Position {}, links_followed = 0
+  while pending.pop() is some(name) {
+    if name is "" | "." { continue }
+    if name == ".." {
+      position.go_up(@root.size)
+      continue
+    }
+
+    if position.height > 0 {
+      if name != @root[@root.size - position.height] { return Lookup { target: :outside, trail } }
+      position.height -= 1
+      continue
+    }
+
+    place = join(position.folder, name)
+    node = @nodes.get(place) else {
+      if path_to_create(place, pending) is some(new_path) { trail.push(new_path) }
+      return Lookup { target: :nothing, trail }
+    }
+
+    if pending.is_empty() { trail.push(place) }
+    match node {
+      :folder => position.folder = place
+      :link(target) => {
+        if links_followed == max_links { return Lookup { target: :nothing, trail } }
+        links_followed += 1
+        if target.starts_with("/") { position = Position { height: @root.size } }
+        pending.append(names_in(target).reversed())
+      }
+      // The path goes on, but this isn't a folder.
+      :file(_, _) | :special if not pending.is_empty() => return Lookup { target: :nothing, trail }
+      :file(_, size) if size > 0 => return Lookup { target: :picture(place), trail }
+      :file(_, _) => return Lookup { target: :placeholder(place), trail }
+      :special => return Lookup { target: :special(place), trail }
+    }
+  }
+
+  if position.height > 0 { return Lookup { target: :outside, trail } }
+  Lookup { target: :folder(position.folder), trail: [] }  // No file can be saved over a folder.
+}
+
+// How far a lookup has come: a real folder in the tree, or `height` levels above the art folder. A
+// link may climb out, or start from /, so long as it comes straight back in.
+type Position { folder: Text = "", height: Size = 0 }
+
+fn Position.go_up(edit self, root_depth: Size) {
+  if @folder.is_empty() {
+    if @height < root_depth { @height += 1 }  // The parent of / is itself.
+  } else {
+    (parent, name) = @folder.cut_last('/')
+    @folder = if name is none { "" } else { parent }
+  }
+}
+
+fn names_in(path: Str) -> List<Text> { path.split('/').map(name => "{name}") }
+
+fn join(folder: Str, name: Str) -> Text {
+  if folder.is_empty() { name } else { "{folder}/{name}" }
+}
+
+// The file that a lookup was heading for when it found `absent` missing. `pending` has the names
+// that were left, last first.
+fn path_to_create(absent: Str, pending: [Text]) -> Text? {
+  if pending.has("..") or pending.first() is some("" | ".") { return none }
+  var path: Text = absent
+  for name in reverse pending {
+    if name is not "" | "." { path.add("/{name}") }
+  }
+
+  path
+}
