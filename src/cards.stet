@@ -1,0 +1,97 @@
+// The card list.
+import csv
+import ./fallbacks { Fallbacks, Mistake, View, is_plain_name }
+
+pub type Facing = face | back
+
+// One side of a card, which needs one picture in each view that has the card.
+pub data Side {
+  card: Text,
+  facing: Facing,
+  picture: Text,  // its path below a resolution's folder
+  has_text: Bool = false,
+  expansion: Text? = none,    // none if the card is in every edition
+  hidden_deck: Text? = none,  // only a back has one
+}
+
+pub fn Side.is_in(self, view: View) -> Bool {
+  if @expansion is some(expansion) { view.expansions.has(expansion) } else { true }
+}
+
+// Every column has to be there, or a misspelled heading would turn a rule off.
+data Row is csv.Csv {
+  card: Text,
+  expansion: Text,
+  face: Text,
+  back: Text,
+  text: Text,
+  hidden_deck: Text,
+}
+
+table TextMark | on_face: Bool | on_back: Bool {
+  no           | false         | false
+  face         | true          | false
+  back         | false         | true
+  yes          | true          | true
+}
+
+pub fn parse(source: Str, fallbacks: Fallbacks) -> List<Side> {
+  rows = csv.decode<Row>(source, ',', csv.RecordOptions { trim_cells: true }) catch e {
+    fail Mistake { message: "{e}" }
+  }
+
+  if rows.is_empty() { fail Mistake { message: "there are no cards" } }
+
+  var sides = List<Side>(), names = Set<Text>()
+  for row in rows {
+    if row.card.is_empty() { fail Mistake { message: "a card has no name" } }
+    if names.has(row.card) { fail row.mistake("it's listed twice") }
+    names.add(row.card)
+    sides.append(row.sides(fallbacks))
+  }
+
+  sides
+}
+
+fn Row.sides(self, fallbacks: Fallbacks) -> List<Side> {
+  mark = TextMark.from_name(unless_blank(@text)?.lower_ascii() else "no")
+    else fail @mistake("text must be yes, face, back, no or blank")
+  face = Side {
+    card: @card,
+    facing: :face,
+    picture: @picture_path(@face),
+    has_text: mark.on_face,
+    expansion: unless_blank(@expansion),
+  }
+
+  if not fallbacks.views.any(view => face.is_in(view)) {
+    fail @mistake("no edition has the expansion {@expansion}")
+  }
+
+  if @back.is_empty() {
+    if not @hidden_deck.is_empty() { fail @mistake("it's in a hidden deck, but has no back") }
+    if mark == :back { fail @mistake("its text is on the back, but it has no back") }
+    return [face]
+  }
+
+  back = Side {
+    ..face,
+    facing: :back,
+    picture: @picture_path(@back),
+    has_text: mark.on_back,
+    hidden_deck: unless_blank(@hidden_deck),
+  }
+
+  [face, back]
+}
+
+fn Row.picture_path(self, cell: Str) -> Text {
+  if not cell.split('/').all(is_plain_name) { fail @mistake("\"{cell}\" isn't a picture's name") }
+  cell
+}
+
+fn Row.mistake(self, problem: Str) -> Mistake { Mistake { message: "card {@card}: {problem}" } }
+
+fn unless_blank(cell: Str) -> Text? {
+  if cell.is_empty() { none } else { cell }
+}

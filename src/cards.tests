@@ -1,0 +1,73 @@
+import ./fallbacks
+
+const heading = "card,expansion,face,back,text,hidden_deck\n"
+
+fn two_editions() -> Fallbacks {
+  fallbacks.parse(
+    `{"languages": {"en": ["en"]}, "screens": {"phone": ["1x"]},`
+      + `"editions": {"classic": ["base"], "voyage": ["seas", "base"]}}`
+  )
+}
+
+fn sides_of(rows: Str) -> List<Side> { parse(heading + rows, two_editions()) }
+
+fn mistake_in(rows: Str) -> Text {
+  _ = sides_of(rows) catch e { return e.message }
+  "no mistake"
+}
+
+test "a card has a face, and may have a back" {
+  expect sides_of("Map,,map.png,,,\n Storm , seas,storm.png,backs/event.png,face,events\n") == [
+    Side { card: "Map", facing: :face, picture: "map.png" },
+    Side { card: "Storm", facing: :face, picture: "storm.png", has_text: true, expansion: "seas" },
+    Side {
+      card: "Storm",
+      facing: :back,
+      picture: "backs/event.png",
+      expansion: "seas",
+      hidden_deck: "events",
+    },
+  ]
+}
+
+test "the text column says which sides bear text" {
+  (mark, expected) = each(
+    ("", [false, false]),
+    ("no", [false, false]),
+    ("face", [true, false]),
+    ("back", [false, true]),
+    ("Yes", [true, true]),
+  )
+  expect sides_of("A,,a.png,b.png,{mark},").map(side => side.has_text) == expected
+}
+
+test "a card is in the editions that have its expansion" {
+  editions = sides_of("A,,a,,,\nB,base,b,,,\nC,seas,c,,,")
+    .map(side => two_editions().views.count(view => side.is_in(view)))
+  expect editions == [2, 2, 1]
+}
+
+test "a mistake is refused, and named" {
+  expect mistake_in("") == "there are no cards"
+  expect mistake_in(",,a,,,") == "a card has no name"
+  expect mistake_in("A,,a,,,\nA,,b,,,") == "card A: it's listed twice"
+  expect mistake_in("A,,a,,x,") == "card A: text must be yes, face, back, no or blank"
+  expect mistake_in("A,sea,a,,,") == "card A: no edition has the expansion sea"
+  expect mistake_in("A,,a,,,events") == "card A: it's in a hidden deck, but has no back"
+  expect mistake_in("A,,a,,back,") == "card A: its text is on the back, but it has no back"
+}
+
+test "a picture's name can't choose another folder" {
+  name = each("", "../../../en/base/1x/a.png", "/a.png", "a/")
+  expect mistake_in("A,,{name},,,") == "card A: \"{name}\" isn't a picture's name"
+}
+
+test "a misspelled heading doesn't turn a rule off" {
+  misspelled = heading.replace(each("text", "hidden_deck", "expansion"), "other")
+  expect parse(misspelled + "A,,a,b,yes,events", two_editions()) fails Mistake { .. }
+}
+
+test "a spreadsheet's export is read, with its extra columns" {
+  source = "\u{feff}card,artist,expansion,face,back,text,hidden_deck\r\n\"A, B\",Ann,,a,,,\r\n"
+  expect parse(source, two_editions()) == [Side { card: "A, B", facing: :face, picture: "a" }]
+}
