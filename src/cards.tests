@@ -1,15 +1,4 @@
-import ./fallbacks
-
-const heading = "card,expansion,face,back,text,hidden_deck\n"
-
-fn two_editions() -> Fallbacks {
-  fallbacks.parse(
-    `{"languages": {"en": ["en"]}, "screens": {"phone": ["1x"]},`
-      + `"editions": {"classic": ["base"], "voyage": ["seas", "base"]}}`
-  )
-}
-
-fn sides_of(rows: Str) -> List<Side> { parse(heading + rows, two_editions()) }
+import ./sketch { heading, sides_of, small_game }
 
 fn mistake_in(rows: Str) -> Text {
   _ = sides_of(rows) catch e { return e.message }
@@ -42,9 +31,9 @@ test "the text column says which sides bear text" {
 }
 
 test "a card is in the editions that have its expansion" {
-  editions = sides_of("A,,a,,,\nB,base,b,,,\nC,seas,c,,,")
-    .map(side => two_editions().views.count(view => side.is_in(view)))
-  expect editions == [2, 2, 1]
+  views = sides_of("A,,a,,,\nB,base,b,,,\nC,seas,c,,,")
+    .map(side => small_game().views.count(view => side.is_in(view)))
+  expect views == [4, 4, 2]
 }
 
 test "a mistake is refused, and named" {
@@ -64,10 +53,10 @@ test "a picture's name can't choose another folder" {
 
 test "a misspelled heading doesn't turn a rule off" {
   misspelled = heading.replace(each("text", "hidden_deck", "expansion"), "other")
-  expect parse(misspelled + "A,,a,b,yes,events", two_editions()) fails Mistake { .. }
+  expect parse(misspelled + "A,,a,b,yes,events", small_game()) fails Mistake { .. }
 }
 
 test "a spreadsheet's export is read, with its extra columns" {
   source = "\u{feff}card,artist,expansion,face,back,text,hidden_deck\r\n\"A, B\",Ann,,a,,,\r\n"
-  expect parse(source, two_editions()) == [Side { card: "A, B", facing: :face, picture: "a" }]
+  expect parse(source, small_game()) == [Side { card: "A, B", facing: :face, picture: "a" }]
 }

@@ -1,4 +1,6 @@
-// Builds art folders for tests from a short description.
+// Builds games and art folders for tests from a short description.
+import ./cards { Side }
+import ./fallbacks { Fallbacks }
 import ./tree { FileId, Tree }
 
 // Each line is a picture's path, "PATH empty", "PATH pipe", "PATH -> TARGET" for a symbolic link,
@@ -25,3 +27,19 @@ pub fn tree_of(lines: [Str]) -> Tree {
 
   art
 }
+
+// Four views: en classic, en voyage, de classic and de voyage, all on a phone.
+pub const small_order = """
+  \{
+    "languages": \{ "en": ["en", "common"], "de": ["de", "common", "en"] },
+    "shared": ["common"],
+    "editions": \{ "classic": ["base"], "voyage": ["seas", "base"] },
+    "screens": \{ "phone": ["1x", "2x"] }
+  }
+  """
+
+pub const heading = "card,expansion,face,back,text,hidden_deck\n"
+
+pub fn small_game() -> Fallbacks { fallbacks.parse(small_order) }
+
+pub fn sides_of(rows: Str) -> List<Side> { cards.parse(heading + rows, small_game()) }

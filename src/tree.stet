@@ -54,6 +54,12 @@ pub fn Tree.add(edit self, path: Str, take node: Node) {
   @nodes[path] = node
 }
 
+// The top folders in which the regular file at this real path has a name.
+pub fn Tree.homes_of(self, file: Str) -> [Text] {
+  some(:file(id, _)) = @nodes.get(file) else panic("only a file's homes are asked for")
+  @homes[id]
+}
+
 // Follows a path a name at a time, as the kernel does.
 pub fn Tree.look_up(self, path: Str) -> Lookup {
   // A picture is a regular file in the art folder, and is never empty.
