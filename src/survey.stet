@@ -11,10 +11,19 @@ pub type Flaw = placeholder | not_a_file | outside | wrong_language
 pub type Outcome = picture(folder: Size, file: Text) | missing(Gap)
 pub type Gap = absent | blocked(folder: Size, flaw: Flaw)
 
+// Where the game stops looking, or none if it finds nothing.
+pub fn Outcome.folder(self) -> Size? {
+  if self is :picture(folder, _) | :missing(:blocked(folder, _)) { folder } else { none }
+}
+
 pub data Resolved {
   side: Side,
   lookups: List<Lookup>,     // what the side's picture leads to, in each of `Fallbacks.folders`
   outcomes: List<Outcome?>,  // for each view, or none where its edition doesn't have the card
+}
+
+pub fn Resolved.missing_count(self) -> Size {
+  @outcomes.count(outcome => outcome is some(:missing(_)))
 }
 
 pub fn resolve_all(art: Tree, fallbacks: Fallbacks, sides: [Side]) -> List<Resolved> {
