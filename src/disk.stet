@@ -2,7 +2,9 @@
 // follow a link in it, so a link can't lead the survey to anything outside.
 import file_details
 import io
+import sha256
 import system
+import ./decks { Digest }
 import ./tree { FileId, Node, Tree }
 
 pub type ArtFolder { handle: io.Folder, pub readonly tree: Tree }
@@ -15,10 +17,25 @@ pub fn ArtFolder.open(path: Path) -> ArtFolder {
   ArtFolder { handle, tree: art }
 }
 
+// Fails with `changed` unless this is still the file that was listed, and stays so while it's read.
+pub fn ArtFolder.digest(self, path: Str) -> Digest {
+  file = @handle.open(path)
+  file.fail_if_changed(() => {
+    if file_node(file.stat()) != @tree.nodes[path] { fail file.error(:changed) }
+    var hash = sha256.Sha256.new()
+    file.read_with(chunk => hash.add(chunk))
+    hash.digest()
+  })
+}
+
+fn file_node(stat: io.Stat) -> Node {
+  :file(FileId { device: stat.device, inode: stat.inode }, stat.size)
+}
+
 fn node_of(handle: io.Folder, entry: io.Entry) -> Node {
   match entry.stat.kind {
     :folder => :folder
-    :file => :file(FileId { device: entry.stat.device, inode: entry.stat.inode }, entry.stat.size)
+    :file => file_node(entry.stat)
     :link => :link(system.decode_file_name(file_details.link_target_in(handle, entry.name)))
     :pipe | :socket | :char_device | :block_device | :unknown => :special
   }

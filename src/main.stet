@@ -6,6 +6,7 @@ import cli
 import io
 import printf
 import ./cards
+import ./decks
 import ./disk { ArtFolder }
 import ./fallbacks { Mistake }
 import ./sheets
@@ -38,11 +39,15 @@ fn run(options: Options) -> u8 {
 
   art = ArtFolder.open(options.art.path())
   resolved = survey.resolve_all(art.tree, order, sides)
+  digests = Map.of(decks.back_files(resolved).keys(), file => (file, art.digest(file)))
+  hidden_decks = decks.check_all(resolved, order.views.size, digests)
   io.with_stdout(add => sheets.combinations(order, resolved, add)) catch e {
     return complain(3, "the output is incomplete: {e.unquoted()}")
   }
 
-  if resolved.any(side => side.missing_count() > 0) { 1 } else { 0 }
+  passes =
+    resolved.all(side => side.missing_count() == 0) and hidden_decks.all(deck => deck.passes())
+  if passes { 0 } else { 1 }
 }
 
 fn complain(exit_code: u8, message: Str) -> u8 {

@@ -49,6 +49,23 @@ test "a link on the disk doesn't get English past the survey" with scenarios {
   })
 }
 
+test "backs that differ only in their last byte fail the survey" with scenarios {
+  with_game(() => {
+    write_file(
+      "cards.csv",
+      heading + "A,seas,storm.png,a.png,,events\nB,seas,storm.png,b.png,,events",
+    )
+    pattern = "wave".repeat(100_000)
+    write_file("art/common/base/1x/a.png", pattern + "1")
+    write_file("art/common/base/1x/b.png", pattern + "1")
+    expect run_command(command).exit_code == 0
+    write_file("art/common/base/1x/b.png", pattern + "2")
+    expect run_command(command).exit_code == 1
+    main_host().run_function(() => file_details.chmod("art/common/base/1x/b.png", 0))
+    expect run_command(command) == refusal("art/common/base/1x/b.png: access is denied")
+  })
+}
+
 test "input that can't be read or understood is named" with scenarios {
   with_game(() => {
     expect run_command("x order.json art") == refusal("x: no such file or folder")

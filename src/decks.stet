@@ -1,0 +1,111 @@
+// Checks that nobody can tell the cards of a hidden deck apart by their backs.
+import ./survey { Outcome, Resolved }
+
+// The SHA-256 of a file's bytes.
+pub type Digest = [u8; 32]
+
+pub data Deck {
+  name: Text,
+  backs: List<Size>,     // positions in the list of resolved sides
+  fails_in: List<Bool>,  // for each view
+}
+
+pub fn Deck.passes(self) -> Bool { not @fails_in.has(true) }
+
+// The files whose digests `check_all` needs.
+pub fn back_files(resolved: [Resolved]) -> Set<Text> {
+  var files = Set<Text>()
+  for back in resolved {
+    if back.side.hidden_deck is none { continue }
+    for outcome in back.outcomes {
+      if outcome is some(:picture(_, file)) { files.add(file) }
+    }
+  }
+
+  files
+}
+
+pub fn check_all(resolved: [Resolved], view_count: Size, digests: Map<Text, Digest>) -> List<Deck> {
+  // Every deck that a card names is checked.
+  claim every back in resolved {
+    if back.side.hidden_deck is some(name) { result.any(deck => deck.name == name) }
+  }
+
+  claim every deck in result { deck == check(deck.name, resolved, view_count, digests) }
+
+  var checked = List<Deck>()
+  for back in resolved {
+    if back.side.hidden_deck is some(name) and not checked.any(deck => deck.name == name) {
+      checked.push(check(name, resolved, view_count, digests))
+    }
+  }
+
+  checked
+}
+
+fn check(name: Str, resolved: [Resolved], view_count: Size, digests: Map<Text, Digest>) -> Deck {
+  require resolved.all(back => back.outcomes.size == view_count)
+
+  // A deck passes in a view exactly when any two of its cards there have backs with the same bytes.
+  claim result.name == name and result.fails_in.size == view_count
+  claim every view, has_failed in result.fails_in {
+    has_failed != every a in resolved {
+      every b in resolved {
+        if a.side.hidden_deck == name and b.side.hidden_deck == name {
+          look_alike(a.outcomes[view], b.outcomes[view], digests)
+        }
+      }
+    }
+  }
+
+  var backs = List<Size>()
+  for at, back in resolved {
+    invariant every kept in backs { kept < at and resolved[kept].side.hidden_deck == name }
+    invariant every done in 0..at {
+      if resolved[done].side.hidden_deck == name { backs.has(done) }
+    }
+
+    if back.side.hidden_deck == name { backs.push(at) }
+  }
+
+  fails_in = List.filled_by(view_count, view => not is_uniform(resolved, backs, view, digests))
+  Deck { name, backs, fails_in }
+}
+
+fn is_uniform(resolved: [Resolved], backs: [Size], view: Size, digests: Map<Text, Digest>) -> Bool {
+  require backs.all(back => back < resolved.size and view < resolved[back].outcomes.size)
+  claim result == every a in backs {
+    every b in backs {
+      look_alike(resolved[a].outcomes[view], resolved[b].outcomes[view], digests)
+    }
+  }
+
+  var first: Digest? = none
+  for at, back in backs {
+    invariant every done in backs[..at] {
+      resolved[done].outcomes[view] is none
+        or (resolved[done].outcomes[view] is some(:picture(_, file))
+          and first is not none
+          and digests.get(file) == first)
+    }
+
+    invariant first is none or any done in backs[..at] { resolved[done].outcomes[view] is not none }
+
+    outcome = resolved[back].outcomes[view] else continue
+    :picture(_, file) = outcome else return false
+    if first is none { first = digests[file] }
+    if first != digests[file] { return false }
+  }
+
+  true
+}
+
+// A card that isn't in the edition can't give anything away. One with no back always does.
+spec fn look_alike(a: Outcome?, b: Outcome?, digests: Map<Text, Digest>) -> Bool {
+  a is none
+    or b is none
+    or (a is some(:picture(_, file_a))
+      and b is some(:picture(_, file_b))
+      and digests.has(file_a)
+      and digests.get(file_a) == digests.get(file_b))
+}
