@@ -95,3 +95,22 @@ fn Row.mistake(self, problem: Str) -> Mistake { Mistake { message: "card {@card}
 fn unless_blank(cell: Str) -> Text? {
   if cell.is_empty() { none } else { cell }
 }
+
+const usual_endings = "png jpg jpeg webp avif gif bmp tga tif tiff svg dds ktx ktx2"
+
+// Tells pictures from the other files in an art folder, such as README.md and .gitkeep.
+pub type PictureNames { endings: Set<Text> }
+
+pub fn PictureNames.new(sides: [Side]) -> PictureNames {
+  var endings = Set.of(usual_endings.words().map(word => ".{word}"))
+  for side in sides { endings.add(ending(side.picture)) }
+  PictureNames { endings }
+}
+
+pub fn PictureNames.is_picture(self, path: Str) -> Bool { @endings.has(ending(path)) }
+
+// A file's extension with its dot, or its whole name if it has none.
+fn ending(path: Str) -> Text {
+  name = path.cut_last('/').1 else path
+  if name.cut_last('.').1 is some(extension) { ".{extension.lower_ascii()}" } else { name }
+}

@@ -60,3 +60,9 @@ test "a spreadsheet's export is read, with its extra columns" {
   source = "\u{feff}card,artist,expansion,face,back,text,hidden_deck\r\n\"A, B\",Ann,,a,,,\r\n"
   expect parse(source, small_game()) == [Side { card: "A, B", facing: :face, picture: "a" }]
 }
+
+test "a picture is named like a usual one, or like one in the card list" {
+  names = PictureNames(sides_of("A,,a.tex,plain,,"))
+  expect names.is_picture(each("en/b.PNG", "en/b.tex", "en/plain"))
+  expect not names.is_picture(each("en/.gitkeep", "README.md", "a.png/png", "LICENSE"))
+}

@@ -1,0 +1,73 @@
+import ./sketch { sides_of, small_game, tree_of }
+import ./survey
+
+// The card list has A, which bears text, and B, which is only in the voyage edition.
+fn notices_of(lines: [Str]) -> Notices {
+  art = tree_of(lines)
+  sides = sides_of("A,,a.png,,yes,\nB,seas,b.png,,,")
+  find(art, small_game(), survey.resolve_all(art, small_game(), sides), PictureNames(sides))
+}
+
+test "a tidy folder has no notices" {
+  expect notices_of([
+    "README.md",
+    "en/seas/1x/.gitkeep empty",
+    "en/base/1x/a.png",
+    "en/seas/1x/a.png = en/base/1x/a.png",
+    "common/base/1x/b.png",
+    "de/base/1x/b.png -> ../../../common/base/1x/b.png",
+  ]) == Notices {}
+}
+
+test "a link into another language is noticed, even if no card minds" {
+  expect notices_of([
+    "en/b.png",
+    "fr/b.png",
+    "common/b.png -> ../en/b.png",
+    "de/b.png -> ../common/b.png",
+    "de/french -> ../fr",
+    "de/own -> .",
+  ]).crossing_links
+    == [
+      Link { path: "common/b.png", to: "en/b.png" },
+      Link { path: "de/b.png", to: "en/b.png" },
+      Link { path: "de/french", to: "fr" },
+    ]
+}
+
+test "a hard link into another language is noticed" {
+  expect notices_of(["en/a.png", "en/b.png", "de/a.png = en/a.png"]).crossing_hard_links
+    == [["en/a.png", "de/a.png"]]
+}
+
+test "placeholders, and links that lead nowhere or out, are noticed" {
+  expect notices_of(["de/x.png empty", "de/y.png -> gone.png", "de/z.png -> /mnt/z.png"])
+    == Notices {
+      broken_links: [Link { path: "de/y.png", to: "gone.png" }],
+      outside_links: [Link { path: "de/z.png", to: "/mnt/z.png" }],
+      placeholders: ["de/x.png"],
+    }
+}
+
+test "a picture is unused if it's misnamed, or always comes too late" {
+  expect notices_of([
+    "en/base/1x/a.png",
+    "en/base/2x/a.png",
+    "en/base/1x/B.png",
+    "en/base/1x/c.png -> a.png",
+  ]).unused
+    == [
+      Unused { path: "en/base/2x/a.png", is_shadowed: true },
+      Unused { path: "en/base/1x/B.png", is_shadowed: false },
+      Unused { path: "en/base/1x/c.png", is_shadowed: false },
+    ]
+}
+
+test "a picture is used through any links, and in the wrong language" {
+  expect notices_of([
+    "store/1.png",
+    "store/2.png -> 1.png",
+    "store/1x/a.png -> ../2.png",
+    "de/base -> ../store",
+  ]).unused == []
+}
