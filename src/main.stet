@@ -1,4 +1,4 @@
-// card-art CARDS FALLBACKS ART
+// card-art CARDS FALLBACKS ART [--print WHAT]
 //
 // Exits with 0 if the art passes, 1 if it doesn't, 2 if it couldn't be surveyed, and 3 if output
 // was lost.
@@ -6,23 +6,28 @@ import cli
 import io
 import printf
 import ./cards
-import ./decks
 import ./disk { ArtFolder }
 import ./fallbacks { Mistake }
+import ./findings { Findings }
+import ./report
 import ./sheets
-import ./survey
 
 // The survey changes nothing on the disk.
 claim never uses files except [files.read]
 
 // Works out which picture each card gets in every language, edition and screen size.
 data Options {
-  cards: cli.File,      // the card list, as CSV
-  fallbacks: cli.File,  // the fallback order, as JSON
-  art: cli.File,        // the folder that holds LANGUAGE/EXPANSION/RESOLUTION/
+  cards: cli.File,          // the card list, as CSV
+  fallbacks: cli.File,      // the fallback order, as JSON
+  art: cli.File,            // the folder that holds LANGUAGE/EXPANSION/RESOLUTION/
+  print: Output = :report,  // what to print: all but the report are CSV
 }
 
-Options is cli.Cli { cards as "CARDS", fallbacks as "FALLBACKS", art as "ART" }
+type Output = report | combinations
+
+Options is cli.Cli {
+  cards as "CARDS", fallbacks as "FALLBACKS", art as "ART", print as "--print"
+}
 
 fn mistake_in(file: cli.File, mistake: Mistake) -> Mistake {
   Mistake { message: "{file.path().display()}: {mistake.message}" }
@@ -38,16 +43,19 @@ fn run(options: Options) -> u8 {
   }
 
   art = ArtFolder.open(options.art.path())
-  resolved = survey.resolve_all(art.tree, order, sides)
-  digests = Map.of(decks.back_files(resolved).keys(), file => (file, art.digest(file)))
-  hidden_decks = decks.check_all(resolved, order.views.size, digests)
-  io.with_stdout(add => sheets.combinations(order, resolved, add)) catch e {
+  found = findings.gather(art.tree, order, sides, file => art.digest(file))
+  print(found, options.print) catch e {
     return complain(3, "the output is incomplete: {e.unquoted()}")
   }
 
-  passes =
-    resolved.all(side => side.missing_count() == 0) and hidden_decks.all(deck => deck.passes())
-  if passes { 0 } else { 1 }
+  if found.passes() { 0 } else { 1 }
+}
+
+fn print(found: Findings, output: Output) {
+  io.with_stdout(add => match output {
+    :report => add(report.text(found))
+    :combinations => sheets.combinations(found.fallbacks, found.resolved, add)
+  })
 }
 
 fn complain(exit_code: u8, message: Str) -> u8 {

@@ -26,7 +26,7 @@ fn refusal(message: Str) -> CommandResult {
 
 test "every combination is listed, and one that's missing fails the survey" with scenarios {
   with_game(() => {
-    expect run_command(command) == CommandResult {
+    expect run_command("{command} --print combinations") == CommandResult {
       exit_code: 1,
       stdout: """
         card,side,language,edition,screen,result,found_at,file
@@ -37,7 +37,9 @@ test "every combination is listed, and one that's missing fails the survey" with
     }
 
     write_file("art/de/base/1x/storm.png", "de")
-    expect run_command(command).exit_code == 0
+    expect run_command(command) == CommandResult {
+      stdout: "PASSED. Combinations missing: 0 of 2. Hidden decks failing: 0 of 0.\n",
+    }
   })
 }
 
@@ -45,7 +47,7 @@ test "a link on the disk doesn't get English past the survey" with scenarios {
   with_game(() => {
     main_host().run_function(() => file_details.make_symlink("en", "art/de"))
     expect run_command(command).stdout
-      .contains("de,voyage,phone,wrong_language,de/seas/2x/storm.png")
+      .contains("de/seas/2x/storm.png -> en/seas/2x/storm.png isn't this language's own")
   })
 }
 

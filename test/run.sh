@@ -33,7 +33,7 @@ echo Storm > $english
 
 # Checks the exit code, and the result for German, and then removes the German picture.
 expect_german() {
-  expect_exit "$1" "$PROGRAM" cards.csv order.json art
+  expect_exit "$1" "$PROGRAM" cards.csv order.json art --print combinations
   expect_text out "Storm,face,de,classic,phone,$2,"
   rm $german
 }

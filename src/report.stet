@@ -1,0 +1,131 @@
+// The survey's results, for people to read.
+import printf
+import ./decks { Deck }
+import ./findings { Findings }
+import ./notices { Link }
+import ./survey { Gap, Resolved, path_in }
+import ./tree { Target }
+
+pub fn text(found: Findings) -> Text {
+  notices = found.notices
+  lines = [summary(found)]
+    + section("Missing combinations", found.resolved.flat_map(side => missing_lines(found, side)))
+    + section("Hidden decks", found.decks.flat_map(deck => deck_lines(found, deck)))
+    + section(
+      "Links into another language",
+      link_lines(notices.crossing_links)
+        + notices.crossing_hard_links.map(names => "{names.join(" = ")} (hard links)"),
+    )
+    + section("Broken links", link_lines(notices.broken_links))
+    + section("Links out of the art folder", link_lines(notices.outside_links))
+    + section("Empty placeholders", notices.placeholders)
+    + section("Unused pictures", notices.unused.map(unused => {
+      if unused.is_shadowed {
+        "{unused.path} (something else always comes first)"
+      } else {
+        unused.path
+      }
+    }))
+
+  // A file's name could otherwise forge a line, or send the terminal a command.
+  lines.map(line => printf.replace_control_chars(line) + "\n").join("")
+}
+
+fn section(title: Str, lines: [Text]) -> List<Text> {
+  if lines.is_empty() { [] } else { ["", "{title}"] + lines.map(line => "  {line}") }
+}
+
+fn summary(found: Findings) -> Text {
+  total = found.resolved.sum(side => side.outcomes.count(outcome => outcome is not none))
+  missing = found.resolved.sum(side => side.missing_count())
+  failed_decks = found.decks.count(deck => not deck.passes())
+  verdict = if found.passes() { "PASSED" } else { "FAILED" }
+  "{verdict}. Combinations missing: {missing} of {total}. "
+    + "Hidden decks failing: {failed_decks} of {found.decks.size}."
+}
+
+fn missing_lines(found: Findings, resolved: Resolved) -> List<Text> {
+  var views_by_gap = Map<Gap, List<Size>>()
+  for view, outcome in resolved.outcomes {
+    if outcome is some(:missing(gap)) { views_by_gap.get_or_insert(gap, []).push(view) }
+  }
+
+  var lines = List<Text>()
+  for gap, views in views_by_gap {
+    lines.push("{resolved.side.card}, {resolved.side.facing.name}: {explain(found, resolved, gap)}")
+    lines.append(view_lines(found, views).map(line => "  {line}"))
+  }
+
+  lines
+}
+
+fn explain(found: Findings, resolved: Resolved, gap: Gap) -> Text {
+  :blocked(folder, flaw) = gap else return "no folder has {resolved.side.picture}"
+  name = path_in(found.fallbacks.folders[folder], resolved.side)
+  subject = if real_path(resolved.lookups[folder].target) is some(real) and real != name {
+    "{name} -> {real}"
+  } else {
+    name
+  }
+
+  match flaw {
+    :placeholder => "{subject} is an empty placeholder"
+    :not_a_file => "{subject} isn't a regular file"
+    :outside => "{subject} leads out of the art folder"
+    :wrong_language => "it bears text, and {subject} isn't this language's own"
+  }
+}
+
+fn real_path(target: Target) -> Str? {
+  match target {
+    :picture(path) | :placeholder(path) | :folder(path) | :special(path) => path
+    :nothing | :outside => none
+  }
+}
+
+// A line for each language, as in "in de: classic/phone, voyage/phone".
+fn view_lines(found: Findings, views: [Size]) -> List<Text> {
+  var by_language = Map<Text, List<Text>>()
+  for at in views {
+    view = found.fallbacks.views[at]
+    by_language.get_or_insert(view.language, []).push("{view.edition}/{view.screen}")
+  }
+
+  by_language.map((language, names) => "in {language}: {names.join(", ")}")
+}
+
+fn deck_lines(found: Findings, deck: Deck) -> List<Text> {
+  var views_by_backs = Map<List<Text>, List<Size>>()
+  for view, has_failed in deck.fails_in {
+    if has_failed {
+      views_by_backs.get_or_insert(back_lines(found, deck, view), []).push(view)
+    }
+  }
+
+  verdict = if deck.passes() { "passes" } else { "FAILS" }
+  var lines: List<Text> = ["{deck.name} ({deck.backs.size.with_noun("card", "cards")}) {verdict}"]
+  for backs, views in views_by_backs {
+    lines.append(view_lines(found, views).map(line => "  {line}"))
+    lines.append(backs.map(line => "    {line}"))
+  }
+
+  lines
+}
+
+// A line for each different back in a view, with one file that holds it and the cards that get it.
+fn back_lines(found: Findings, deck: Deck, view: Size) -> List<Text> {
+  var examples = Map<decks.Digest, Text>(), cards_by_back = Map<Text, List<Text>>()
+  for at in deck.backs {
+    back = found.resolved[at]
+    label: Text = match back.outcomes[view] else continue {
+      :picture(_, file) => examples.get_or_insert(found.digests[file], file)
+      :missing(_) => "no back"
+    }
+
+    cards_by_back.get_or_insert(label, []).push(back.side.card)
+  }
+
+  cards_by_back.map((label, cards) => "{label}: {cards.join(", ")}")
+}
+
+fn link_lines(links: [Link]) -> List<Text> { links.map(link => "{link.path} -> {link.to}") }

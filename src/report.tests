@@ -1,0 +1,88 @@
+import ./sketch { sides_of, small_game, tree_of }
+
+// Files whose paths are equally long have the same bytes.
+fn report_on(rows: Str, lines: [Str]) -> Text {
+  text(findings.gather(tree_of(lines), small_game(), sides_of(rows), file => [u8(file.size); 32]))
+}
+
+test "notices alone don't fail the survey" {
+  lines: List<Str> = [
+    "en/base/1x/a.png",
+    "en/base/2x/a.png",
+    "de/base -> ../en/base",
+    "de/seas -> gone",
+    "de/old.png = en/base/1x/a.png",
+    "de/vendor -> /mnt/vendor",
+    "de/\u{1b}[2J.png empty",
+  ]
+  expect report_on("A,,a.png,,,", lines) == """
+    PASSED. Combinations missing: 0 of 4. Hidden decks failing: 0 of 0.
+
+    Links into another language
+      de/base -> en/base
+      en/base/1x/a.png = de/old.png (hard links)
+
+    Broken links
+      de/seas -> gone
+
+    Links out of the art folder
+      de/vendor -> /mnt/vendor
+
+    Empty placeholders
+      de/\u{fffd}[2J.png
+
+    Unused pictures
+      en/base/2x/a.png (something else always comes first)
+      de/old.png
+
+    """
+}
+
+test "each missing combination is listed under its cause" {
+  lines: List<Str> = [
+    "en/seas/1x/a.png pipe",
+    "de/base/1x/a.png -> ../../todo",
+    "de/todo empty",
+    "en/base/1x/b.png",
+  ]
+  expect report_on("A,,a.png,b.png,yes,", lines).contains("""
+    Missing combinations
+      A, face: no folder has a.png
+        in en: classic/phone
+      A, face: en/seas/1x/a.png isn't a regular file
+        in en: voyage/phone
+      A, face: de/base/1x/a.png -> de/todo is an empty placeholder
+        in de: classic/phone, voyage/phone
+      A, back: it bears text, and en/base/1x/b.png isn't this language's own
+        in de: classic/phone, voyage/phone
+
+    """)
+}
+
+test "a deck that fails shows which cards can be told apart" {
+  rows = """
+    A,,face.png,a.png,,events
+    B,,face.png,b.png,,events
+    C,seas,face.png,odd.png,,events
+    D,seas,face.png,gone.png,,events
+    E,,face.png,a.png,,loot
+    """
+  lines: List<Str> = [
+    "en/base/1x/face.png", "en/base/1x/a.png", "en/base/1x/b.png", "en/seas/1x/odd.png",
+  ]
+  report = report_on(rows, lines)
+  expect report.starts_with(
+    "FAILED. Combinations missing: 2 of 32. Hidden decks failing: 1 of 2.\n"
+  )
+  expect report.ends_with("""
+    Hidden decks
+      events (4 cards) FAILS
+        in en: voyage/phone
+        in de: voyage/phone
+          en/base/1x/a.png: A, B
+          en/seas/1x/odd.png: C
+          no back: D
+      loot (1 card) passes
+
+    """)
+}
