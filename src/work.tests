@@ -1,0 +1,67 @@
+import ./sketch { sides_of, small_game, small_order, tree_of }
+
+fn work_for(rows: Str, lines: [Str], order: Fallbacks = small_game()) -> List<Text> {
+  sides = sides_of(rows)
+  list = plan(order, survey.resolve_all(tree_of(lines), order, sides), PictureNames(sides))
+  var summary = list.jobs.map(job => {
+    "{job.puts_right} {job.path}" + if job.spoils > 0 { " spoils {job.spoils}" } else { "" }
+  })
+
+  if list.left_over > 0 { summary.push("{list.left_over} left over") }
+  summary
+}
+
+test "one shared picture does for a card without text, and each language needs its own with text" {
+  expect work_for("A,,a.png,,yes,\nB,seas,b.png,,yes,\nC,,c.png,,,", []) == [
+    "4 common/base/1x/c.png",
+    "2 de/base/1x/a.png",
+    "2 en/base/1x/a.png",
+    "1 de/seas/1x/b.png",
+    "1 en/seas/1x/b.png",
+  ]
+}
+
+test "a back counts for every card that has it" {
+  expect work_for("A,,a.png,b.png,,\nB,,a.png,b.png,,", ["en/base/2x/a.png"])
+    == ["8 common/base/1x/b.png"]
+}
+
+test "a picture behind a placeholder would put nothing right" {
+  expect work_for("A,,a.png,,,", ["de/base/1x/a.png empty"])
+    == ["2 de/base/1x/a.png", "2 en/base/1x/a.png"]
+}
+
+test "a placeholder counts for all the links that lead to it" {
+  lines: List<Str> = [
+    "store/a.png empty",
+    "en/base/1x/a.png -> ../../../store/a.png",
+    "de/base/1x/a.png -> ../../../store/a.png",
+  ]
+  expect work_for("A,,a.png,,,", lines) == ["4 store/a.png"]
+}
+
+test "no picture can mend a folder that links to another language" {
+  expect work_for("A,,a.png,,yes,", ["en/base/1x/a.png", "de -> en"]) == ["2 left over"]
+}
+
+test "a picture isn't asked for where a folder should be" {
+  lines: List<Str> = ["de/base/1x/a.png -> ../../../common", "en/base/1x/a.png -> ../../../common"]
+  expect work_for("A,,a.png,,,", lines) == ["4 common/base/1x/a.png"]
+}
+
+test "of two equal pictures, the one that spoils nothing is asked for" {
+  edition_first = fallbacks.parse(
+    small_order.replace(`"shared"`, `"priority": ["edition", "language", "screen"], "shared"`)
+  )
+  expect work_for("A,seas,a.png,,yes,", ["de/base/1x/a.png"], edition_first)
+    == ["1 en/base/1x/a.png"]
+}
+
+test "a picture that would spoil another language says so" {
+  lines: List<Str> = ["de/base/2x/a.png", "de/base/1x -> ../../en/base/1x"]
+  with_watch = fallbacks.parse(small_order.replace(`["1x", "2x"]`, `["1x", "2x"], "watch": ["1x"]`))
+
+  // Only de classic/phone is spoiled, since the second job comes first for de voyage/phone.
+  expect work_for("A,,a.png,,yes,", lines, with_watch)
+    == ["4 en/base/1x/a.png spoils 1", "1 de/seas/1x/a.png", "1 left over"]
+}
