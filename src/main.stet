@@ -23,7 +23,7 @@ data Options {
   print: Output = :report,  // what to print: all but the report are CSV
 }
 
-type Output = report | combinations
+type Output = report | work | combinations
 
 Options is cli.Cli {
   cards as "CARDS", fallbacks as "FALLBACKS", art as "ART", print as "--print"
@@ -54,7 +54,8 @@ fn run(options: Options) -> u8 {
 fn print(found: Findings, output: Output) {
   io.with_stdout(add => match output {
     :report => add(report.text(found))
-    :combinations => sheets.combinations(found.fallbacks, found.resolved, add)
+    :work => add(sheets.work_list(found))
+    :combinations => sheets.combinations(found, add)
   })
 }
 

@@ -43,6 +43,19 @@ test "every combination is listed, and one that's missing fails the survey" with
   })
 }
 
+test "doing the work list makes the survey pass" with scenarios {
+  with_game(() => {
+    expect run_command("{command} --print work") == CommandResult {
+      exit_code: 1,
+      stdout: "puts_right,picture,for,caution\n1,de/seas/1x/storm.png,face of Storm,\n",
+    }
+
+    write_file("art/de/seas/1x/storm.png", "de")
+    expect run_command("{command} --print work")
+      == CommandResult { stdout: "puts_right,picture,for,caution\n" }
+  })
+}
+
 test "a link on the disk doesn't get English past the survey" with scenarios {
   with_game(() => {
     main_host().run_function(() => file_details.make_symlink("en", "art/de"))

@@ -9,6 +9,7 @@ import ./tree { Target }
 pub fn text(found: Findings) -> Text {
   notices = found.notices
   lines = [summary(found)]
+    + section("Work list, by how many combinations each picture puts right", work_lines(found))
     + section("Missing combinations", found.resolved.flat_map(side => missing_lines(found, side)))
     + section("Hidden decks", found.decks.flat_map(deck => deck_lines(found, deck)))
     + section(
@@ -42,6 +43,23 @@ fn summary(found: Findings) -> Text {
   verdict = if found.passes() { "PASSED" } else { "FAILED" }
   "{verdict}. Combinations missing: {missing} of {total}. "
     + "Hidden decks failing: {failed_decks} of {found.decks.size}."
+}
+
+fn work_lines(found: Findings) -> List<Text> {
+  most = found.work.jobs.first()?.puts_right else 0
+  width = "{most}".size
+  var lines = List<Text>()
+  for job in found.work.jobs {
+    lines.push("{"{job.puts_right}".pad_start(width)}  {job.path}  ({found.purpose(job)})")
+    lines.append(found.cautions(job).map(caution => "{" ".repeat(width)}    {caution}"))
+  }
+
+  if found.work.left_over > 0 {
+    left_over = found.work.left_over.with_noun("combination", "combinations")
+    lines.push("No picture can put {left_over} right until the folders or their links are mended.")
+  }
+
+  lines
 }
 
 fn missing_lines(found: Findings, resolved: Resolved) -> List<Text> {

@@ -86,3 +86,35 @@ test "a deck that fails shows which cards can be told apart" {
 
     """)
 }
+
+test "the work list says what each picture is for, and what to beware of" {
+  rows = """
+    A,,a.png,back.png,face,events
+    B,,b.png,back.png,,events
+    C,,b.png,back.png,,events
+    """
+  lines: List<Str> = [
+    "en/base/1x/a.png",
+    "en/base/1x/b.png",
+    "de/base/1x/a.png -> /game/art/en/base/1x/a.png",
+  ]
+  expect report_on(rows, lines).contains("""
+    Work list, by how many combinations each picture puts right
+      12  common/base/1x/back.png  (back of A, B, C)
+            must be the same bytes as the other backs in events
+       2  de/base/1x/a.png  (face of A)
+            delete the link first, or saving will overwrite another picture
+
+    """)
+}
+
+test "the work list can't tell which of two hard links is wrong, and says so" {
+  report = report_on("A,,a.png,,yes,", ["en/base/1x/a.png", "de/base/1x/a.png = en/base/1x/a.png"])
+  expect report.count("if this name is the rightful one, replace only the others") == 2
+}
+
+test "the work list owns up to what it can't put right" {
+  expect report_on("A,,a.png,,yes,", ["en/base/1x/a.png", "de -> en"]).contains(
+    "No picture can put 2 combinations right until the folders or their links are mended."
+  )
+}

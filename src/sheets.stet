@@ -1,15 +1,30 @@
 // The survey's results as CSV, for a spreadsheet or another program.
 import csv
-import ./fallbacks { Fallbacks }
-import ./survey { Outcome, Resolved, path_in }
+import ./findings { Findings }
+import ./survey { Outcome, path_in }
+
+pub fn work_list(found: Findings) -> Text {
+  var sheet = csv.Writer.for_people(',', line_ending: :lf)
+  sheet.write_row(["puts_right", "picture", "for", "caution"])
+  for job in found.work.jobs {
+    sheet.write_row([
+      "{job.puts_right}",
+      job.path,
+      found.purpose(job),
+      found.cautions(job).join("; "),
+    ])
+  }
+
+  sheet.take_text()
+}
 
 // Passes `add` a row for every combination. There may be millions, so they go a side at a time.
-pub fn combinations<E>(fallbacks: Fallbacks, resolved: [Resolved], add: fn([u8]) fails E) {
+pub fn combinations<E>(found: Findings, add: fn([u8]) fails E) {
   var sheet = csv.Writer.for_people(',', line_ending: :lf)
   sheet.write_row(["card", "side", "language", "edition", "screen", "result", "found_at", "file"])
-  for each_side in resolved {
+  for each_side in found.resolved {
     side = each_side.side
-    for at, view in fallbacks.views {
+    for at, view in found.fallbacks.views {
       outcome = each_side.outcomes[at] else continue
       sheet.write_row([
         side.card,
@@ -18,7 +33,7 @@ pub fn combinations<E>(fallbacks: Fallbacks, resolved: [Resolved], add: fn([u8])
         view.edition,
         view.screen,
         result_word(outcome),
-        outcome.folder().map(folder => path_in(fallbacks.folders[folder], side)) else "",
+        outcome.folder().map(folder => path_in(found.fallbacks.folders[folder], side)) else "",
         if outcome is :picture(_, file) { file } else { "" },
       ])
     }

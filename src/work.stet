@@ -4,13 +4,16 @@
 import ./cards { PictureNames }
 import ./fallbacks { Fallbacks }
 import ./survey { Resolved }
-import ./tree { top_folder }
+import ./tree { Tree, top_folder }
+
+pub type LinkKind = symbolic | hard
 
 pub data Job {
-  path: Text,         // where to save the picture, in place of any file or link that's there
-  puts_right: Size,   // leaves out the combinations that an earlier job would put right too
-  sides: List<Size>,  // whose combinations those are, as positions in the list of resolved sides
-  spoils: Size = 0,   // other languages' combinations with text that would fall back to it
+  path: Text,           // where to save the picture, in place of any file or link that's there
+  puts_right: Size,     // leaves out the combinations that an earlier job would put right too
+  sides: List<Size>,    // whose combinations those are, as positions in the list of resolved sides
+  replaces: LinkKind?,  // Writing through a link would change another picture.
+  spoils: Size = 0,     // other languages' combinations with text that would fall back to it
 }
 
 pub data WorkList {
@@ -37,7 +40,12 @@ type Spot {
   distance: Size = 0,      // how far down their fallback orders it is, for all that it fixes
 }
 
-pub fn plan(fallbacks: Fallbacks, resolved: [Resolved], names: PictureNames) -> WorkList {
+pub fn plan(
+  art: Tree,
+  fallbacks: Fallbacks,
+  resolved: [Resolved],
+  names: PictureNames,
+) -> WorkList {
   // The jobs that put the most right come first, and none is pointless.
   claim every at in 1..result.jobs.size {
     result.jobs[at - 1].puts_right >= result.jobs[at].puts_right
@@ -69,7 +77,8 @@ pub fn plan(fallbacks: Fallbacks, resolved: [Resolved], names: PictureNames) -> 
 
       for need in fixed { is_right[need] = true }
       sides = Set.of(fixed.map(need => needs[need].side)).keys()
-      jobs.push(Job { path: spots[at].path, puts_right: fixed.size, sides })
+      path = spots[at].path
+      jobs.push(Job { path, puts_right: fixed.size, sides, replaces: link_at(art, path) })
     }
   }
 
@@ -77,6 +86,14 @@ pub fn plan(fallbacks: Fallbacks, resolved: [Resolved], names: PictureNames) -> 
   WorkList {
     jobs: jobs.map(job => Job { ..job, spoils: spoiled.get(job.path) else 0 }),
     left_over: is_right.count(right => not right),
+  }
+}
+
+fn link_at(art: Tree, path: Str) -> LinkKind? {
+  match art.nodes.get(path) {
+    some(:link(_)) => :symbolic
+    some(:file(id, _)) if art.homes[id].size > 1 => :hard
+    some(:file(_, _) | :folder | :special) | none => none
   }
 }
 

@@ -2,7 +2,8 @@ import ./sketch { sides_of, small_game, small_order, tree_of }
 
 fn work_for(rows: Str, lines: [Str], order: Fallbacks = small_game()) -> List<Text> {
   sides = sides_of(rows)
-  list = plan(order, survey.resolve_all(tree_of(lines), order, sides), PictureNames(sides))
+  art = tree_of(lines)
+  list = plan(art, order, survey.resolve_all(art, order, sides), PictureNames(sides))
   var summary = list.jobs.map(job => {
     "{job.puts_right} {job.path}" + if job.spoils > 0 { " spoils {job.spoils}" } else { "" }
   })
