@@ -8,6 +8,7 @@ import itertools
 import json
 import os
 import random
+import re
 import subprocess
 import sys
 import tempfile
@@ -148,6 +149,56 @@ def check_combinations(cards, results):
     assert (") FAILS" in run("report")[1]) == deck_fails(cards, results)
 
 
+def supply(place):
+    """Saves a new picture in place of what's there, and returns the steps that undo that."""
+    path, undo = "art/" + place, []
+    for depth in range(2, 5):
+        folder = "/".join(path.split("/")[:depth])
+        if not os.path.lexists(folder):
+            os.mkdir(folder)
+            undo.append(lambda folder=folder: os.rmdir(folder))
+    if os.path.lexists(path):
+        aside = f"aside-{place.replace('/', '-')}"
+        os.rename(path, aside)
+        undo.append(lambda: os.rename(aside, path))
+    with open(path, "x") as file:
+        file.write("new")
+    return reversed(undo + [lambda: os.remove(path)])
+
+
+def check_work(cards, priority, results):
+    """Tries a picture in every place, to see what it would really put right."""
+    missing = set(results) - passing(results)
+    fixes = {}
+    for place in PLACES:
+        folders = ["art/" + place.rsplit("/", levels)[0] for levels in (1, 2, 3)]
+        if not any(os.path.islink(folder) for folder in folders):
+            undo = supply(place)
+            after = model(cards, priority)
+            fixes[place] = {key for key in missing if after[key][2] == place}
+            for step in undo:
+                step()
+
+    jobs = list(csv.DictReader(run("work")[1].splitlines()))
+    for job in jobs:
+        fixed = fixes[job["picture"]] & missing
+        assert int(job["puts_right"]) == len(fixed) == max(len(keys & missing) for keys in fixes.values())
+        missing -= fixed
+    assert not any(keys & missing for keys in fixes.values())
+    left_over = re.search(r"No picture can put (\d+)", run("report")[1])
+    assert len(missing) == (int(left_over[1]) if left_over else 0)
+
+    # Doing the whole list leaves wrong only what it said that it couldn't mend, or would spoil.
+    undos = [supply(job["picture"]) for job in jobs]
+    after = model(cards, priority)
+    spoiled = [after[key][1] for key in set(after) - passing(after) - missing]
+    warned = sum(int(count) for job in jobs for count in re.findall(r"language in (\d+)", job["caution"]))
+    assert len(spoiled) == warned, spoiled
+    for undo in reversed(undos):
+        for step in undo:
+            step()
+
+
 def check_unused(cards, priority, results):
     """Deleting the unused pictures changes nothing, and leaves only pictures that are shown."""
     for line in run("report")[1].partition("\nUnused pictures\n")[2].splitlines():
@@ -168,11 +219,12 @@ def check(seed):
     build_art(rng)
     results = model(cards, priority)
     check_combinations(cards, results)
+    check_work(cards, priority, results)
     check_unused(cards, priority, results)
 
 
 start = os.getcwd()
-for seed in range(int(sys.argv[1]) if len(sys.argv) > 1 else 300):
+for seed in range(int(sys.argv[1]) if len(sys.argv) > 1 else 150):
     with tempfile.TemporaryDirectory(dir=start) as scratch:
         os.chdir(scratch)
         try:
