@@ -25,3 +25,26 @@ a card wrongly.
 5. The work list begins with the picture that puts the most right, and its counts are true.
 6. A picture that the game shows is never called unused.
 7. The survey changes nothing on the disk.
+
+## Other rules
+- A link that dangles or loops counts as absent, so the game falls back past it.
+- A folder, pipe or device with a picture's name stops the search, and the combination is missing.
+- So does a link that leaves the art folder, since what's out there isn't surveyed. An absolute link
+  stays inside only if it spells the art folder's real path.
+- Names match exactly, capitals included. A picture's name may have subfolders, but no `..`.
+- A placeholder is a picture of 0 bytes. Nothing checks that other pictures can be decoded.
+- Only a file with a usual picture's extension, or one from the card list, can be called unused or
+  a placeholder.
+- A picture that the game shows in the wrong language still counts as used.
+- A deck's backs are compared within one language, edition and screen, and may differ between them.
+- A symbolic link is "into another language" if it's in a language's or a shared folder, and ends in
+  another top folder that isn't shared. Notices alone don't fail a survey.
+- A work list count is what that picture puts right by itself, less what the lines above it do. It
+  leaves out the other names of a hard link that it replaces.
+- Between equal counts, the picture that spoils the fewest combinations comes first, then the one
+  that's earliest in the fallback orders, and then the first by name.
+- A job warns if another language's text would fall back to it. The next survey lists the remedy.
+- Backs that differ fail their deck but aren't on the work list, since no picture is missing.
+- If any folder can't be listed, or a hidden deck's back can't be read or is seen to change, the
+  survey stops with 2 and gives no verdict.
+- A CSV cell that a spreadsheet would run as a formula gets a `'` in front.

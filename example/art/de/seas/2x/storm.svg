@@ -1,0 +1,1 @@
+../../../en/seas/2x/storm.svg
