@@ -65,8 +65,9 @@ Proved, for any listing of the art folder:
 The compiler checks that the program only reads files. At run time it can read only the three paths
 that it's given.
 
-Only tested: reading the inputs, listing the folder, following its symbolic links, putting the
-search in order, hashing the backs, the notices, the work list's counts, and all that's printed.
+Only tested: reading the inputs, listing the folder, following its symbolic links, telling a path's
+top folder, putting the search in order, that a language's own picture is never refused, hashing the
+backs, the notices, the work list's counts, and all that's printed.
 test/against_kernel.py builds random folders and compares the program with a model that leaves the
 links to Linux. It also supplies each picture to check the counts, and deletes the unused ones.
 
