@@ -1,0 +1,123 @@
+"""Makes a random game in the working folder: its card list, its fallback order and its art."""
+import csv
+import itertools
+import json
+import os
+
+AXES = ["language", "edition", "screen"]
+
+
+def some_of(rng, names, least=1, most=None):
+    return rng.sample(names, rng.randint(least, min(most or len(names), len(names))))
+
+
+class Game:
+    """Each game draws on only a few names, so that its cards, folders and links often meet."""
+
+    def __init__(self, rng):
+        languages = some_of(rng, ["en", "de", "de-AT", "fr"], most=3)
+        expansions = some_of(rng, ["base", "seas", "skies"])
+        resolutions = some_of(rng, ["1x", "2x", "2x.hd"], most=2)
+        pictures = some_of(rng, ["a.png", "B.PNG", "backs/a.png", "backs/old/c.tex", "plain"], most=3)
+
+        self.shared = some_of(rng, ["common", "icons"], least=0)
+        self.languages = {}
+        for name in languages:
+            tops = some_of(rng, [top for top in languages + self.shared if top != name], least=0)
+            tops.insert(rng.choice([0, 0, 0, len(tops)]), name)
+            self.languages[name] = tops
+        self.editions = {name: some_of(rng, expansions) for name in some_of(rng, ["classic", "voyage", "big"])}
+        self.screens = {name: some_of(rng, resolutions) for name in some_of(rng, ["phone", "desk", "tv"])}
+        self.priority = rng.sample(AXES, 3)
+        self.views = list(itertools.product(self.languages, self.editions, self.screens))
+
+        in_play = sorted({name for names in self.editions.values() for name in names})
+        self.cards = [random_card(rng, name, in_play, pictures) for name in "ABCDE"[: rng.randint(1, 5)]]
+
+        # No fallback order names store/.
+        tops = languages + self.shared + ["store"]
+        self.places = ["/".join(names) for names in itertools.product(tops, expansions, resolutions, pictures)]
+
+    def write(self):
+        order = dict(languages=self.languages, editions=self.editions, screens=self.screens)
+        if self.shared:
+            order["shared"] = self.shared
+        if self.priority != AXES:
+            order["priority"] = self.priority
+        with open("order.json", "w") as file:
+            json.dump(order, file)
+        with open("cards.csv", "w") as file:
+            writer = csv.DictWriter(file, self.cards[0].keys())
+            writer.writeheader()
+            writer.writerows(self.cards)
+
+
+def random_card(rng, name, expansions, pictures):
+    has_back = rng.random() < 0.75
+    return dict(
+        card=name,
+        expansion=rng.choice(["", *expansions]),
+        face=rng.choice(pictures),
+        back=rng.choice(pictures) if has_back else "",
+        text=rng.choice(["", "no", "face", "yes"] + ["back"] * has_back),
+        hidden_deck=rng.choice(["", "events", "events", "loot", "roles"]) if has_back else "",
+    )
+
+
+def build_art(rng, places):
+    os.mkdir("art")
+    with open("elsewhere.png", "w") as file:
+        file.write("outside")
+    weights = {
+        "file": rng.choice([6, 40]),
+        "empty": 1,
+        "link": 4,
+        "folder link": 1,
+        "hard link": 1,
+        "outside": 0.3,
+        "pipe": 0.3,
+        "folder": 0.3,
+        "notes": 0.5,
+    }
+    files = []
+    for _ in range(2 + int(len(places) * rng.choice([0.1, 0.5, 1.5]))):
+        add_entry(rng, rng.choices(list(weights), weights.values())[0], places, files)
+
+    # Random art is seldom complete, and some games have to pass.
+    if rng.random() < 0.3:
+        for place in places:
+            add_entry(rng, "file", [place], files)
+
+
+def add_entry(rng, kind, places, files):
+    path, other = ("art/" + rng.choice(places) for _ in range(2))
+    if kind == "folder link":
+        depth = rng.randint(2, min(path.count("/"), other.count("/")))
+        path, other = ("/".join(name.split("/")[:depth]) for name in (path, other))
+    elif kind == "notes":
+        path = os.path.dirname(path) + "/" + rng.choice([".gitkeep", "README.md"])
+    folder = os.path.dirname(path)
+    try:
+        os.makedirs(folder, exist_ok=True)
+    except OSError:
+        return  # A broken link is in the way.
+    if os.path.lexists(path):
+        return
+
+    if kind in ("file", "empty", "notes"):
+        with open(path, "w") as file:
+            file.write(rng.choice({"file": "xxxy", "empty": [""], "notes": ["", "x"]}[kind]))
+        files.append(path)
+    elif kind == "hard link" and files:
+        os.link(rng.choice(files), path)
+    elif kind == "pipe":
+        os.mkfifo(path)
+    elif kind == "folder":
+        os.mkdir(path)
+    elif kind == "outside":
+        os.symlink(os.path.abspath("elsewhere.png"), path)
+    elif kind in ("link", "folder link"):
+        if kind == "link" and files and rng.random() < 0.5:
+            other = rng.choice(files)
+        relative = os.path.relpath(other, os.path.realpath(folder))
+        os.symlink(rng.choice([relative, "./" + relative, os.path.abspath(other)]), path)

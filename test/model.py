@@ -1,0 +1,104 @@
+"""A plain model of the survey, for the game in the working folder.
+
+It's written from the rules in NOTES.md, and leaves every link to the kernel.
+"""
+import functools
+import itertools
+import os
+
+USUAL_ENDINGS = ".png .jpg .jpeg .webp .avif .gif .bmp .tga .tif .tiff .svg .dds .ktx .ktx2".split()
+
+
+def real(path):
+    return os.path.relpath(os.path.realpath("art/" + path), "art")
+
+
+def entries():
+    """Every real path in the art folder."""
+    return [
+        f"{folder}/{name}".removeprefix("art/")
+        for folder, folders, files in os.walk("art")
+        for name in folders + files
+    ]
+
+
+def names_by_file():
+    names = {}
+    for path in entries():
+        if os.path.isfile("art/" + path) and not os.path.islink("art/" + path):
+            names.setdefault(os.stat("art/" + path).st_ino, []).append(path)
+    return names
+
+
+def is_picture(game, path):
+    def ending(name):
+        name = os.path.basename(name)
+        return name[name.rindex(".") :].lower() if "." in name else name
+
+    listed = [ending(card[side]) for card in game.cards for side in ("face", "back") if card[side]]
+    return ending(path) in USUAL_ENDINGS + listed
+
+
+def combinations(game):
+    """Maps each combination to whether it bears text, and the names that the game tries for it."""
+
+    def search(name, language, edition, screen):
+        lists = dict(language=game.languages[language], edition=game.editions[edition], screen=game.screens[screen])
+        return [
+            "{language}/{edition}/{screen}/".format(**dict(zip(game.priority, choice))) + name
+            for choice in itertools.product(*(lists[axis] for axis in game.priority))
+        ]
+
+    return {
+        (card["card"], side, *view): (card["text"] in (side, "yes"), search(card[side], *view))
+        for card in game.cards
+        for side in ("face", "back")
+        for view in game.views
+        if card[side] and card["expansion"] in ["", *game.editions[view[1]]]
+    }
+
+
+def resolve(wanted):
+    """Maps each of these combinations to its result, where it was found, and its file."""
+    names = names_by_file()
+
+    @functools.cache
+    def judge(path, language):
+        if not os.path.exists("art/" + path):
+            return None
+        if real(path).startswith(".."):
+            return "outside", path, ""
+        if not os.path.isfile("art/" + path):
+            return "not_a_file", path, ""
+        stat = os.stat("art/" + path)
+        if stat.st_size == 0:
+            return "placeholder", path, ""
+        if language and not all(name.startswith(language + "/") for name in names[stat.st_ino]):
+            return "wrong_language", path, ""
+        return "ok", path, real(path)
+
+    return {
+        key: next(filter(None, (judge(path, has_text and key[2]) for path in paths)), ("absent", "", ""))
+        for key, (has_text, paths) in wanted.items()
+    }
+
+
+def passing(results):
+    return {key for key, result in results.items() if result[0] == "ok"}
+
+
+def deck_failures(game, results):
+    """Maps each deck to the views that it fails in, and those to its cards by their backs' bytes."""
+    decks = {card["hidden_deck"]: {} for card in game.cards if card["hidden_deck"]}
+    deck_of = {card["card"]: card["hidden_deck"] for card in game.cards}
+    for (card, side, *view), (result, _, path) in results.items():
+        if side == "back" and deck_of[card]:
+            contents = None
+            if result == "ok":
+                with open("art/" + path) as file:
+                    contents = file.read()
+            decks[deck_of[card]].setdefault(tuple(view), {}).setdefault(contents, []).append(card)
+    return {
+        deck: {view: backs for view, backs in views.items() if len(backs) > 1 or None in backs}
+        for deck, views in decks.items()
+    }
