@@ -59,6 +59,15 @@ test "each missing combination is listed under its cause" {
     """)
 }
 
+test "a link out of the art folder is named as the cause" {
+  expect report_on("A,seas,a.png,,,", ["en/base/1x/a.png", "de/seas -> /mnt/seas"]).contains("""
+    Missing combinations
+      A, face: de/seas/1x/a.png leads out of the art folder
+        in de: voyage/phone
+
+    """)
+}
+
 test "a deck that fails shows which cards can be told apart" {
   rows = """
     A,,face.png,a.png,,events

@@ -14,6 +14,7 @@ import tempfile
 
 import games
 import model
+import report
 from model import passing, real
 
 
@@ -30,8 +31,7 @@ def check_combinations(game, results):
     assert rows == [[*key, *result] for key, result in results.items()]
     decks = model.deck_failures(game, results)
     assert exit_code == (len(passing(results)) < len(results) or any(decks.values()))
-    verdicts = re.findall(r"^  (\w+) \(\d+ cards?\) (\w+)$", run("report")[1], re.MULTILINE)
-    assert verdicts == [(deck, "FAILS" if views else "passes") for deck, views in decks.items()]
+    assert run("report")[0] == run("work")[0] == exit_code
 
 
 def folders_above(place):
@@ -63,7 +63,7 @@ def supplied(places):
         yield
 
 
-def check_work(game, results):
+def check_work(game, results, jobs):
     """Tries a picture in every place, to see what it would really put right."""
     wanted = model.combinations(game)
     missing = set(results) - passing(results)
@@ -75,11 +75,13 @@ def check_work(game, results):
                 after = model.resolve({key: wanted[key] for key in missing})
             fixes[place] = {key for key in missing if after[key][2] == place}
 
-    jobs = list(csv.DictReader(run("work")[1].splitlines()))
     for job in jobs:
         fixed = fixes[job["picture"]] & missing
         assert int(job["puts_right"]) == len(fixed) == max(len(keys & missing) for keys in fixes.values())
         missing -= fixed
+        purposes = (purpose.split(" of ") for purpose in job["for"].split("; "))
+        named = [(card, side) for side, cards in purposes for card in cards.split(", ")]
+        assert sorted(named) == sorted({key[:2] for key in fixed})
     assert not any(keys & missing for keys in fixes.values())
     left_over = re.search(r"No picture can put (\d+)", run("report")[1])
     assert len(missing) == (int(left_over[1]) if left_over else 0)
@@ -113,17 +115,43 @@ def check(seed):
     games.build_art(rng, game.places)
     results = model.resolve(model.combinations(game))
     check_combinations(game, results)
-    check_work(game, results)
+    jobs = list(csv.DictReader(run("work")[1].splitlines()))
+    text = run("report")[1]
+    report.check(game, results, jobs, text)
+    check_work(game, results, jobs)
     check_unused(game, results)
+    return text
 
+
+# A check shows nothing unless some game gives it something to look at.
+never_seen = {
+    "PASSED",
+    "FAILED. Combinations missing: 0 ",
+    "failing: 2 of 3",
+    ") passes",
+    "no back:",
+    "no folder has backs/",
+    "is an empty placeholder",
+    "isn't a regular file",
+    "leads out of the art folder",
+    "isn't this language's own",
+    "No picture can put",
+    "would show in the wrong language",
+    "Links into another language",
+    "(hard links)",
+    "Broken links",
+    "something else always comes first",
+}
 
 start = os.getcwd()
 for seed in range(int(sys.argv[1]) if len(sys.argv) > 1 else 300):
     with tempfile.TemporaryDirectory(dir=start) as scratch:
         os.chdir(scratch)
         try:
-            check(seed)
+            text = check(seed)
         except Exception:
             print(f"seed {seed} failed:\n{run('report')[1]}")
             raise
         os.chdir(start)
+        never_seen = {words for words in never_seen if words not in text}
+assert not never_seen, never_seen

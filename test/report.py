@@ -1,0 +1,157 @@
+"""Reads the program's report back, and compares each of its sections with the model."""
+import os
+import re
+
+import model
+from model import passing, real
+
+
+def sections(report):
+    """Maps each section's title to its lines. The summary is a title with none."""
+    blocks = [block.splitlines() for block in report.split("\n\n")]
+    found = {title: [line.removeprefix("  ") for line in lines] for title, *lines in blocks}
+    assert len(found) == len(blocks)
+    return found
+
+
+def under_headings(lines):
+    """Pairs each line that isn't indented with the indented ones below it."""
+    groups = []
+    for line in lines:
+        if line.startswith("  "):
+            groups[-1][1].append(line[2:])
+        else:
+            groups.append((line, []))
+    return groups
+
+
+def views_in(line):
+    language, names = re.fullmatch(r"in (\S+): (.+)", line).groups()
+    return [(language, *name.split("/")) for name in names.split(", ")]
+
+
+def check_summary(game, results, line):
+    missing = len(results) - len(passing(results))
+    decks = model.deck_failures(game, results)
+    failing = sum(1 for views in decks.values() if views)
+    assert line == (
+        f"{'FAILED' if missing or failing else 'PASSED'}. Combinations missing: {missing} of {len(results)}. "
+        f"Hidden decks failing: {failing} of {len(decks)}."
+    )
+
+
+def check_missing(game, results, lines):
+    """Each missing combination is listed once, under its own cause, and no other is."""
+    cards = {card["card"]: card for card in game.cards}
+    expected = []
+    for (card, side, *view), (result, path, _) in results.items():
+        subject = path if real(path) == path else f"{path} -> {real(path)}"
+        causes = {
+            "absent": f"no folder has {cards[card][side]}",
+            "placeholder": f"{subject} is an empty placeholder",
+            "not_a_file": f"{subject} isn't a regular file",
+            "outside": f"{path} leads out of the art folder",
+            "wrong_language": f"it bears text, and {subject} isn't this language's own",
+        }
+        if result != "ok":
+            expected.append((f"{card}, {side}: {causes[result]}", tuple(view)))
+    listed = [(cause, view) for cause, below in under_headings(lines) for line in below for view in views_in(line)]
+    assert sorted(listed) == sorted(expected)
+
+
+def check_decks(game, results, lines):
+    """A deck shows each view that it fails in, with its cards grouped by their backs."""
+    decks = model.deck_failures(game, results)
+    for (heading, below), (deck, failures) in zip(under_headings(lines), decks.items(), strict=True):
+        size = sum(card["hidden_deck"] == deck for card in game.cards)
+        assert heading == f"{deck} ({size} card{'s' * (size != 1)}) {'FAILS' if failures else 'passes'}"
+        listed, views = [], []
+        for line, backs in under_headings(below):
+            views += views_in(line)
+            if backs:
+                listed += [(view, backs) for view in views]
+                views = []
+        expected = [
+            (view, [f"{results[cards[0], 'back', *view][2] or 'no back'}: {', '.join(cards)}" for cards in backs.values()])
+            for view, backs in failures.items()
+        ]
+        assert not views and sorted(listed) == sorted(expected)
+
+
+def expected_notices(game):
+    crossing, broken, outside, placeholders = [], [], [], []
+    for path in model.entries():
+        if os.path.islink("art/" + path):
+            held = f"{path} -> {os.readlink('art/' + path)}"
+            start, end = path.split("/")[0], real(path).split("/")[0]
+            if end == "..":
+                outside.append(held)
+            elif not os.path.exists("art/" + path):
+                broken.append(held)
+            elif start in [*game.languages, *game.shared] and end not in [start, *game.shared]:
+                crossing.append(f"{path} -> {real(path)}")
+        elif os.path.isfile("art/" + path) and os.path.getsize("art/" + path) == 0 and model.is_picture(game, path):
+            placeholders.append(path)
+    for names in model.names_by_file().values():
+        tops = {name.split("/")[0] for name in names}
+        if len(tops) > 1 and tops & set(game.languages):
+            crossing.append(" = ".join(sorted(names)) + " (hard links)")
+    return {
+        "Links into another language": crossing,
+        "Broken links": broken,
+        "Links out of the art folder": outside,
+        "Empty placeholders": placeholders,
+    }
+
+
+def with_names_sorted(line):
+    names, marker, _ = line.partition(" (hard links)")
+    return " = ".join(sorted(names.split(" = "))) + marker
+
+
+def check_unused(game, results, lines):
+    """A name is unused if it leads to a picture, and the game never opens it or a link to it."""
+
+    def links_from(path):
+        chain = [os.path.join(real(os.path.dirname(path)), os.path.basename(path))]
+        while os.path.islink("art/" + chain[-1]):
+            target = os.path.join("art", os.path.dirname(chain[-1]), os.readlink("art/" + chain[-1]))
+            folder = os.path.relpath(os.path.realpath(os.path.dirname(target)), "art")
+            chain.append(os.path.normpath(os.path.join(folder, os.path.basename(target))))
+        return chain
+
+    def is_filled(path):
+        return os.path.isfile("art/" + path) and os.path.getsize("art/" + path) > 0 and not real(path).startswith("..")
+
+    tried = {path for _, paths in model.combinations(game).values() for path in paths}
+    searched = {name for path in tried if is_filled(path) for name in links_from(path)}
+    used = {name for _, path, _ in results.values() if is_filled(path) for name in links_from(path)}
+    assert sorted(lines) == sorted(
+        path + " (something else always comes first)" * (path in searched)
+        for path in model.entries()
+        if is_filled(path) and model.is_picture(game, path) and path not in used
+    )
+
+
+def check_work(jobs, lines):
+    """The report's work list is the sheet's, which is checked against the disk."""
+    listed = [line.strip() for line in lines if not line.startswith("No picture can put")]
+    expected = []
+    for job in jobs:
+        expected.append(f"{job['puts_right']}  {job['picture']}  ({job['for']})")
+        expected += filter(None, job["caution"].split("; "))
+    assert listed == expected
+
+
+def check(game, results, jobs, report):
+    found = sections(report)
+    summary = next(iter(found))
+    assert found.pop(summary) == []
+    check_summary(game, results, summary)
+    check_work(jobs, found.pop("Work list, by how many combinations each picture puts right", []))
+    check_missing(game, results, found.pop("Missing combinations", []))
+    check_decks(game, results, found.pop("Hidden decks", []))
+    for title, expected in expected_notices(game).items():
+        assert sorted(map(with_names_sorted, found.pop(title, []))) == sorted(expected), title
+    check_unused(game, results, found.pop("Unused pictures", []))
+    assert not found
