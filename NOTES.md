@@ -36,6 +36,8 @@ a card wrongly.
 - Only a file with a usual picture's extension, or one from the card list, can be called unused or
   a placeholder.
 - A picture that the game shows in the wrong language still counts as used.
+- No picture is called unused while a combination's search stops at a link out of the art folder.
+  That link may dangle or lead back in, so the game could be showing any of them.
 - A deck's backs are compared within one language, edition and screen, and may differ between them.
 - A symbolic link is "into another language" if it's in a language's or a shared folder, and ends in
   another top folder that isn't shared. Notices alone don't fail a survey.

@@ -18,7 +18,7 @@ pub data Notices {
   broken_links: List<Link> = [],
   outside_links: List<Link> = [],
   placeholders: List<Text> = [],
-  unused: List<Unused> = [],
+  unused: List<Unused>? = [],  // none if there's no telling what the game shows
 }
 
 pub fn find(art: Tree, fallbacks: Fallbacks, resolved: [Resolved], names: PictureNames) -> Notices {
@@ -70,7 +70,11 @@ fn unused_pictures(
   fallbacks: Fallbacks,
   resolved: [Resolved],
   names: PictureNames,
-) -> List<Unused> {
+) -> List<Unused>? {
+  // A link that leaves the art folder may dangle, so that the game goes on to a later picture. It
+  // may also lead back in, to any picture at all.
+  if resolved.any(side => side.leads_outside()) { return none }
+
   var used = Set<Text>(), searched = Set<Text>()
   for side in resolved {
     var is_taken = List.filled(side.lookups.size, false), is_searched = copy is_taken

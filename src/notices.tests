@@ -71,3 +71,17 @@ test "a picture is used through any links, and in the wrong language" {
     "de/base -> ../store",
   ]).unused == []
 }
+
+test "nothing is called unused while a search leads out of the art folder" {
+  // If /mnt/seas has no a.png, the game shows the one in en/base.
+  expect notices_of(["en/base/1x/a.png", "en/seas -> /mnt/seas", "de/seas -> /mnt/seas"]).unused
+    is none
+
+  // If /mnt/alias is another name for the art folder, the game shows the one in store.
+  expect notices_of(["store/a.png", "en/base/1x/a.png -> /mnt/alias/store/a.png"]).unused is none
+}
+
+test "a link out that the game never reaches doesn't hide the unused pictures" {
+  expect notices_of(["en/base/1x/a.png", "en/base/2x/a.png -> /mnt/a.png", "en/old.png"]).unused
+    == [Unused { path: "en/old.png", is_shadowed: false }]
+}

@@ -2,7 +2,7 @@
 import printf
 import ./decks { Deck }
 import ./findings { Findings }
-import ./notices { Link }
+import ./notices { Link, Notices }
 import ./survey { Gap, Resolved, path_in }
 import ./tree { Target }
 
@@ -20,13 +20,7 @@ pub fn text(found: Findings) -> Text {
     + section("Broken links", link_lines(notices.broken_links))
     + section("Links out of the art folder", link_lines(notices.outside_links))
     + section("Empty placeholders", notices.placeholders)
-    + section("Unused pictures", notices.unused.map(unused => {
-      if unused.is_shadowed {
-        "{unused.path} (something else always comes first)"
-      } else {
-        unused.path
-      }
-    }))
+    + section("Unused pictures", unused_lines(notices))
 
   // A file's name could otherwise forge a line, or send the terminal a command.
   lines.map(line => printf.replace_control_chars(line) + "\n").join("")
@@ -144,6 +138,18 @@ fn back_lines(found: Findings, deck: Deck, view: Size) -> List<Text> {
   }
 
   cards_by_back.map((label, cards) => "{label}: {cards.join(", ")}")
+}
+
+fn unused_lines(notices: Notices) -> List<Text> {
+  pictures = notices.unused
+    else return ["Can't tell which, while a card's search leads out of the art folder."]
+  pictures.map(unused => {
+    if unused.is_shadowed {
+      "{unused.path} (something else always comes first)"
+    } else {
+      unused.path
+    }
+  })
 }
 
 fn link_lines(links: [Link]) -> List<Text> { links.map(link => "{link.path} -> {link.to}") }

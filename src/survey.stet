@@ -26,6 +26,10 @@ pub fn Resolved.missing_count(self) -> Size {
   @outcomes.count(outcome => outcome is some(:missing(_)))
 }
 
+pub fn Resolved.leads_outside(self) -> Bool {
+  @outcomes.any(outcome => outcome is some(:missing(:blocked(_, :outside))))
+}
+
 pub fn resolve_all(art: Tree, fallbacks: Fallbacks, sides: [Side]) -> List<Resolved> {
   // No side is left out, or resolved twice.
   claim result.size == sides.size

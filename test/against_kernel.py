@@ -94,10 +94,29 @@ def check_work(game, results, jobs):
     assert len(spoiled) == warned, spoiled
 
 
+def what_players_see(game):
+    """The files that the game opens if links out of the art folder dangle, and if they lead back."""
+
+    def opened():
+        searches = (["art/" + path for path in paths] for _, paths in model.combinations(game).values())
+        return [next((os.path.realpath(path) for path in paths if os.path.exists(path)), None) for paths in searches]
+
+    dangling = opened()
+    os.symlink(".", "mount")
+    leading_back = opened()
+    os.remove("mount")
+    return dangling, leading_back
+
+
 def check_unused(game, results):
     """Deleting the unused pictures changes nothing, and leaves only pictures that are shown."""
-    for line in run("report")[1].partition("\nUnused pictures\n")[2].splitlines():
+    shown_before = what_players_see(game)
+    lines = report.sections(run("report")[1]).get("Unused pictures", [])
+    if lines == [report.CANT_TELL]:
+        return
+    for line in lines:
         os.remove("art/" + line.split()[0])
+    assert what_players_see(game) == shown_before
     after = model.resolve(model.combinations(game))
     for key, (result, path, _) in results.items():
         # A picture may come right, once its unused hard link in another language is gone.
@@ -141,6 +160,7 @@ never_seen = {
     "(hard links)",
     "Broken links",
     "something else always comes first",
+    report.CANT_TELL,
 }
 
 start = os.getcwd()

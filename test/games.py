@@ -74,7 +74,9 @@ def build_art(rng, places):
         "link": 4,
         "folder link": 1,
         "hard link": 1,
-        "outside": 0.3,
+        "outside": 0.1,
+        "link by mount": 0.1,
+        "folder link by mount": 0.1,
         "pipe": 0.3,
         "folder": 0.3,
         "notes": 0.5,
@@ -91,7 +93,7 @@ def build_art(rng, places):
 
 def add_entry(rng, kind, places, files):
     path, other = ("art/" + rng.choice(places) for _ in range(2))
-    if kind == "folder link":
+    if kind.startswith("folder link"):
         depth = rng.randint(2, min(path.count("/"), other.count("/")))
         path, other = ("/".join(name.split("/")[:depth]) for name in (path, other))
     elif kind == "notes":
@@ -116,6 +118,8 @@ def add_entry(rng, kind, places, files):
         os.mkdir(path)
     elif kind == "outside":
         os.symlink(os.path.abspath("elsewhere.png"), path)
+    elif kind.endswith("by mount"):
+        os.symlink(os.path.abspath("mount/" + other), path)  # A check may put something there.
     elif kind in ("link", "folder link"):
         if kind == "link" and files and rng.random() < 0.5:
             other = rng.choice(files)

@@ -64,10 +64,10 @@ def resolve(wanted):
 
     @functools.cache
     def judge(path, language):
-        if not os.path.exists("art/" + path):
-            return None
         if real(path).startswith(".."):
             return "outside", path, ""
+        if not os.path.exists("art/" + path):
+            return None
         if not os.path.isfile("art/" + path):
             return "not_a_file", path, ""
         stat = os.stat("art/" + path)

@@ -5,6 +5,8 @@ import re
 import model
 from model import passing, real
 
+CANT_TELL = "Can't tell which, while a card's search leads out of the art folder."
+
 
 def sections(report):
     """Maps each section's title to its lines. The summary is a title with none."""
@@ -122,6 +124,10 @@ def check_unused(game, results, lines):
 
     def is_filled(path):
         return os.path.isfile("art/" + path) and os.path.getsize("art/" + path) > 0 and not real(path).startswith("..")
+
+    if any(result == "outside" for result, _, _ in results.values()):
+        assert lines == [CANT_TELL]
+        return
 
     tried = {path for _, paths in model.combinations(game).values() for path in paths}
     searched = {name for path in tried if is_filled(path) for name in links_from(path)}
