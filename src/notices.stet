@@ -2,7 +2,7 @@
 import ./cards { PictureNames }
 import ./fallbacks { Fallbacks }
 import ./survey { Resolved }
-import ./tree { FileId, Tree, top_folder }
+import ./tree { FileId, Tree }
 
 // A symbolic link, and the real path that it leads to or, if it leads to none, the target it holds.
 pub data Link { path: Text, to: Text }
@@ -45,8 +45,8 @@ pub fn find(art: Tree, fallbacks: Fallbacks, resolved: [Resolved], names: Pictur
 // A top folder that the fallback order doesn't name may be a language too, so only a shared one is
 // a safe place to lead.
 fn crosses(fallbacks: Fallbacks, link: Str, destination: Str) -> Bool {
-  from = top_folder(link)
-  to = top_folder(destination)
+  from = link.cut('/').0
+  to = destination.cut('/').0
   is_searched = fallbacks.languages.has(from) or fallbacks.shared.has(from)
   is_searched and to != from and not fallbacks.shared.has(to)
 }
@@ -56,7 +56,7 @@ fn crossing_hard_links(art: Tree, fallbacks: Fallbacks) -> List<List<Text>> {
   for path, node in art.nodes {
     :file(id, _) = node else continue
     homes = art.homes[id]
-    if homes.size > 1 and homes.any(home => fallbacks.languages.has(home)) {
+    if homes.size > 1 and fallbacks.languages.any(language => homes.has(language)) {
       groups.get_or_insert(id, []).push(path)
     }
   }

@@ -1,7 +1,7 @@
 // Works out the picture for every combination of a card's side and a view.
 import ./cards { Side }
 import ./fallbacks { Fallbacks, View }
-import ./tree { Lookup, Tree, top_folder }
+import ./tree { Lookup, Tree, is_in_folder }
 
 // Why the first thing that the game finds won't do.
 pub type Flaw = placeholder | not_a_file | outside | wrong_language
@@ -92,7 +92,7 @@ fn choose(art: Tree, view: View, has_text: Bool, lookups: [Lookup]) -> Outcome {
 
   // A picture is only ever refused for its language, and only for a side with text.
   claim if result is :missing(:blocked(folder, _)) and lookups[folder].target is :picture(file) {
-    has_text and not belongs_to(art, file, view.language)
+    has_text and not is_only_in(art, file, view.language)
   }
 
   for folder in view.search {
@@ -112,7 +112,7 @@ fn choose(art: Tree, view: View, has_text: Bool, lookups: [Lookup]) -> Outcome {
 }
 
 fn belongs_to(art: Tree, file: Str, language: Str) -> Bool {
-  claim if result { is_only_in(art, file, language) }
+  claim result == is_only_in(art, file, language)
 
   art.homes_of(file).all(home => home == language)
 }
@@ -123,6 +123,6 @@ spec fn is_filled_file(art: Tree, file: Str) -> Bool {
 
 spec fn is_only_in(art: Tree, file: Str, language: Str) -> Bool {
   art.nodes.get(file) is some(:file(id, _)) and every path, node in art.nodes {
-    if node is :file(other, _) and other == id { top_folder(path) == language }
+    if node is :file(other, _) and other == id { is_in_folder(path, language) }
   }
 }

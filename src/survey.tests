@@ -48,6 +48,11 @@ test "a side with text can't use a shared picture" {
   expect outcomes(with_text, ["common/base/1x/a.png"]).all(text => text == "wrong_language")
 }
 
+test "a file that's only named like a language isn't that language's" {
+  lines: List<Str> = ["de", "common/base/1x/a.png -> ../../../de"]
+  expect outcomes(with_text, lines).all(text => text == "wrong_language")
+}
+
 test "links within a language are fine" {
   lines: List<Str> = ["de/a.png", "de/b.png = de/a.png", "de/base/1x/a.png -> ../../b.png"]
   expect outcomes(with_text, lines) == ["absent", "absent", "de/b.png", "de/b.png"]

@@ -17,12 +17,20 @@ pub type Node =
 pub type Tree {
   root: List<Text>,  // the names in the art folder's own absolute, real path
   pub readonly nodes: Map<Text, Node> = Map(),  // by real path
-  pub readonly homes: Map<FileId, List<Text>> = Map(),  // the top folders that hold each file
+  pub readonly homes: Map<FileId, List<Text?>> = Map(),  // the top folders that hold each file
 }
-  // None of a file's hard links is overlooked.
+  // None of a file's hard links is overlooked, and none is made up.
   claim every path, node in @nodes {
     if node is :file(id, _) {
       @homes.get(id) is some(folders) and folders.has(top_folder(path))
+    }
+  }
+
+  claim every id, folders in @homes {
+    every folder in folders {
+      any path, node in @nodes {
+        node is :file(other, _) and other == id and top_folder(path) == folder
+      }
     }
   }
 
@@ -42,20 +50,31 @@ pub data Lookup {
   trail: List<Text>,
 }
 
-// The first name in a path, which is a language's folder or a shared one.
-pub fn top_folder(path: Str) -> Text { path.cut('/').0 }
+// The language's folder or other top folder that a path is in. It's none for a name that's directly
+// in the art folder, so that a file called de isn't taken for German.
+pub fn top_folder(path: Str) -> Text? {
+  claim every name: Text { (result == name) == is_in_folder(path, name) }
+
+  (first, rest) = path.cut('/')
+  if rest is none { none } else { first }
+}
+
+pub spec fn is_in_folder(path: Str, name: Str) -> Bool {
+  not name.has('/') and path.starts_with(name) and path.get(name.size) == '/'
+}
 
 pub fn Tree.new(real_root: Str) -> Tree {
   Tree { root: names_in(real_root).filter(name => not name.is_empty()) }
 }
 
 pub fn Tree.add(edit self, path: Str, take node: Node) {
+  if @nodes.has(path) { return }
   if node is :file(id, _) { @homes.get_or_insert(id, []).push_unique(top_folder(path)) }
   @nodes[path] = node
 }
 
 // The top folders in which the regular file at this real path has a name.
-pub fn Tree.homes_of(self, file: Str) -> [Text] {
+pub fn Tree.homes_of(self, file: Str) -> [Text?] {
   some(:file(id, _)) = @nodes.get(file) else panic("only a file's homes are asked for")
   @homes[id]
 }
