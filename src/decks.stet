@@ -14,6 +14,14 @@ pub fn Deck.passes(self) -> Bool { not @fails_in.has(true) }
 
 // The files whose digests `check_all` needs.
 pub fn back_files(resolved: [Resolved]) -> Set<Text> {
+  claim every back in resolved {
+    every outcome in back.outcomes {
+      if back.side.hidden_deck is not none and outcome is some(:picture(_, file)) {
+        result.has(file)
+      }
+    }
+  }
+
   var files = Set<Text>()
   for back in resolved {
     if back.side.hidden_deck is none { continue }
@@ -32,6 +40,7 @@ pub fn check_all(resolved: [Resolved], view_count: Size, digests: Map<Text, Dige
   }
 
   claim every deck in result { deck == check(deck.name, resolved, view_count, digests) }
+  claim every deck in result { is_judged_rightly(deck, resolved, view_count, digests) }
 
   var checked = List<Deck>()
   for back in resolved {
@@ -46,17 +55,7 @@ pub fn check_all(resolved: [Resolved], view_count: Size, digests: Map<Text, Dige
 fn check(name: Str, resolved: [Resolved], view_count: Size, digests: Map<Text, Digest>) -> Deck {
   require resolved.all(back => back.outcomes.size == view_count)
 
-  // A deck passes in a view exactly when any two of its cards there have backs with the same bytes.
-  claim result.name == name and result.fails_in.size == view_count
-  claim every view, has_failed in result.fails_in {
-    has_failed != every a in resolved {
-      every b in resolved {
-        if a.side.hidden_deck == name and b.side.hidden_deck == name {
-          look_alike(a.outcomes[view], b.outcomes[view], digests)
-        }
-      }
-    }
-  }
+  claim result.name == name and is_judged_rightly(result, resolved, view_count, digests)
 
   var backs = List<Size>()
   for at, back in resolved {
@@ -100,8 +99,28 @@ fn is_uniform(resolved: [Resolved], backs: [Size], view: Size, digests: Map<Text
   true
 }
 
+// A deck passes in a view exactly when any two of its cards there have backs with the same bytes.
+pub spec fn is_judged_rightly(
+  deck: Deck,
+  resolved: [Resolved],
+  view_count: Size,
+  digests: Map<Text, Digest>,
+) -> Bool {
+  deck.fails_in.size == view_count and every view, has_failed in deck.fails_in {
+    has_failed != every a in resolved {
+      every b in resolved {
+        if a.side.hidden_deck == deck.name and b.side.hidden_deck == deck.name {
+          view < a.outcomes.size
+            and view < b.outcomes.size
+            and look_alike(a.outcomes[view], b.outcomes[view], digests)
+        }
+      }
+    }
+  }
+}
+
 // A card that isn't in the edition can't give anything away. One with no back always does.
-spec fn look_alike(a: Outcome?, b: Outcome?, digests: Map<Text, Digest>) -> Bool {
+pub spec fn look_alike(a: Outcome?, b: Outcome?, digests: Map<Text, Digest>) -> Bool {
   a is none
     or b is none
     or (a is some(:picture(_, file_a))

@@ -23,14 +23,74 @@ pub fn gather<E>(
   sides: [Side],
   digest_of: fn(Str) -> Digest fails E,
 ) -> Findings {
+  // The findings are about just these cards, this fallback order and this art folder.
+  claim if succeeds {
+    result.fallbacks == fallbacks and result.resolved.map(found => found.side) == sides
+  }
+
+  claim if succeeds {
+    every found in result.resolved {
+      survey.follows_the_rules(art, fallbacks, found) and every at, folder in fallbacks.folders {
+        found.lookups[at] == art.look_up(survey.path_in(folder, found.side))
+      }
+    }
+  }
+
+  // Each digest was read from its own file, and each deck is judged by those.
+  claim if succeeds {
+    every file, digest in result.digests {
+      any read_digest(path, _) returned answer { path == file and answer == digest }
+    }
+  }
+
+  claim if succeeds {
+    every side in sides {
+      if side.hidden_deck is some(name) { result.decks.any(deck => deck.name == name) }
+    }
+  }
+
+  claim if succeeds {
+    every deck in result.decks {
+      decks.is_judged_rightly(deck, result.resolved, fallbacks.views.size, result.digests)
+    }
+  }
+
+  // No side passes with an empty file, or with text that may be in another language.
+  claim if succeeds {
+    every found in result.resolved {
+      every at, view in fallbacks.views {
+        if found.outcomes[at] is some(:picture(_, file)) {
+          survey.is_filled_file(art, file)
+            and (not found.side.has_text or survey.is_only_in(art, file, view.language))
+        }
+      }
+    }
+  }
+
+  // The survey passes exactly when nothing is missing, and no back gives a card away.
+  claim if succeeds {
+    result.passes() == every a in result.resolved {
+      every view, outcome in a.outcomes {
+        outcome is not some(:missing(_)) and every b in result.resolved {
+          if a.side.hidden_deck is not none and a.side.hidden_deck == b.side.hidden_deck {
+            decks.look_alike(outcome, b.outcomes[view], result.digests)
+          }
+        }
+      }
+    }
+  }
+
   resolved = survey.resolve_all(art, fallbacks, sides)
-  digests = Map.of(decks.back_files(resolved).keys(), file => (file, digest_of(file)))
+  digests = Map.of(decks.back_files(resolved).keys(), file => (file, read_digest(file, digest_of)))
   hidden_decks = decks.check_all(resolved, fallbacks.views.size, digests)
   names = PictureNames(sides)
   noticed = notices.find(art, fallbacks, resolved, names)
   work_list = work.plan(art, fallbacks, resolved, names)
   Findings { fallbacks, resolved, digests, decks: hidden_decks, notices: noticed, work: work_list }
 }
+
+// A claim can't name the calls of a callback, so they go through this.
+fn read_digest<E>(file: Str, digest_of: fn(Str) -> Digest fails E) -> Digest { digest_of(file) }
 
 // Notices alone don't fail a survey.
 pub fn Findings.passes(self) -> Bool {

@@ -34,6 +34,13 @@ pub fn resolve_all(art: Tree, fallbacks: Fallbacks, sides: [Side]) -> List<Resol
   // No side is left out, or resolved twice.
   claim result.size == sides.size
   claim every at, side in sides { result[at] == resolve(art, fallbacks, side) }
+  claim every at, side in sides { result[at].side == side }
+  claim every found in result { follows_the_rules(art, fallbacks, found) }
+  claim every found in result {
+    every at, folder in fallbacks.folders {
+      found.lookups[at] == art.look_up(path_in(folder, found.side))
+    }
+  }
 
   sides.map(side => resolve(art, fallbacks, side))
 }
@@ -69,6 +76,8 @@ fn resolve(art: Tree, fallbacks: Fallbacks, side: Side) -> Resolved {
     }
   }
 
+  claim follows_the_rules(art, fallbacks, result)
+
   lookups = fallbacks.folders.map(folder => art.look_up(path_in(folder, side)))
   outcomes = fallbacks.views.map(view => {
     if side.is_in(view) { some(choose(art, view, side.has_text, lookups)) } else { none }
@@ -95,6 +104,8 @@ fn choose(art: Tree, view: View, has_text: Bool, lookups: [Lookup]) -> Outcome {
     has_text and not is_only_in(art, file, view.language)
   }
 
+  claim is_outcome_of(art, view, has_text, lookups, result)
+
   for folder in view.search {
     flaw: Flaw = match lookups[folder].target {
       :nothing => continue
@@ -117,11 +128,50 @@ fn belongs_to(art: Tree, file: Str, language: Str) -> Bool {
   art.homes_of(file).all(home => home == language)
 }
 
-spec fn is_filled_file(art: Tree, file: Str) -> Bool {
+// Whether a side has the right outcome in each view that has its card, and none in the others.
+pub spec fn follows_the_rules(art: Tree, fallbacks: Fallbacks, found: Resolved) -> Bool {
+  side = found.side
+  found.lookups.size == fallbacks.folders.size
+    and found.outcomes.size == fallbacks.views.size
+    and every at, view in fallbacks.views {
+      if side.expansion is none or view.expansions.any(name => side.expansion == name) {
+        found.outcomes[at] is some(outcome)
+          and is_outcome_of(art, view, side.has_text, found.lookups, outcome)
+      } else {
+        found.outcomes[at] is none
+      }
+    }
+}
+
+// The first folder in a view's search where the name leads to something.
+pub spec fn first_found(view: View, lookups: [Lookup]) -> Size? {
+  view.search.first_where(at => at < lookups.size and lookups[at].target is not :nothing)
+}
+
+spec fn is_outcome_of(
+  art: Tree,
+  view: View,
+  has_text: Bool,
+  lookups: [Lookup],
+  outcome: Outcome,
+) -> Bool {
+  folder = first_found(view, lookups) else return outcome == :missing(:absent)
+  match lookups[folder].target {
+    :picture(file) if has_text and not is_only_in(art, file, view.language) =>
+      outcome == :missing(:blocked(folder, :wrong_language))
+    :picture(file) => outcome == :picture(folder, file)
+    :placeholder(_) => outcome == :missing(:blocked(folder, :placeholder))
+    :folder(_) | :special(_) => outcome == :missing(:blocked(folder, :not_a_file))
+    :outside => outcome == :missing(:blocked(folder, :outside))
+    :nothing => false
+  }
+}
+
+pub spec fn is_filled_file(art: Tree, file: Str) -> Bool {
   art.nodes.get(file) is some(:file(_, size)) and size > 0
 }
 
-spec fn is_only_in(art: Tree, file: Str, language: Str) -> Bool {
+pub spec fn is_only_in(art: Tree, file: Str, language: Str) -> Bool {
   art.nodes.get(file) is some(:file(id, _)) and every path, node in art.nodes {
     if node is :file(other, _) and other == id { is_in_folder(path, language) }
   }
