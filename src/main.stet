@@ -34,6 +34,21 @@ fn mistake_in(file: cli.File, mistake: Mistake) -> Mistake {
 }
 
 fn run(options: Options) -> u8 {
+  // What's surveyed is what was read, and the exit code and the output are that survey's.
+  claim before findings.gather(listed, given_order, given_sides, _) {
+    (last fallbacks.parse returned parsed and parsed == given_order)
+      and (last cards.parse returned listed_sides and listed_sides == given_sides)
+      and any ArtFolder.open returned opened { identical(opened.tree, listed) }
+  }
+
+  claim before print(printed, _) {
+    last findings.gather returned gathered and identical(gathered, printed)
+  }
+
+  claim if succeeds and result != 3 {
+    last print(printed, _) returned _ and result == if printed.passes() { 0 } else { 1 }
+  }
+
   order = fallbacks.parse(io.read(options.fallbacks.path())) catch Mistake(mistake) {
     fail mistake_in(options.fallbacks, mistake)
   }

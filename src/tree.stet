@@ -84,9 +84,36 @@ pub fn Tree.look_up(self, path: Str) -> Lookup {
   // A picture is a regular file in the art folder, and is never empty.
   claim if result.target is :picture(file) { @nodes.get(file) is some(:file(_, size)) and size > 0 }
 
+  // One that takes no link to reach is always found.
+  claim if @has_plain_picture(path) { result.target == :picture(path) }
+
   var pending = names_in(path).reversed(), trail = List<Text>()
   var position = Position {}, links_followed = 0
+  spec var done = 0
   while pending.pop() is some(name) {
+    invariant if @has_plain_picture(path) {
+      position.height == 0
+        and 0 <= done <= path.size
+        and (if done == 0 {
+          position.folder == ""
+        } else {
+          done > 1 and path[done - 1] == '/' and position.folder.bytes == path.bytes[..done - 1]
+        })
+        and pending.reversed() == path.bytes[done..].parts('/')
+    }
+
+    invariant if @has_plain_picture(path) {
+      every left in pending { left is not "" | "." | ".." }
+    }
+
+    spec start = done
+    spec done += name.size + 1
+    prove if @has_plain_picture(path) { name.bytes == path.bytes[start..].parts('/')[0] }
+    prove if @has_plain_picture(path) {
+      done - 1 <= path.size and name.bytes == path.bytes[start..done - 1]
+    }
+
+    prove if @has_plain_picture(path) { name is not "" | "." | ".." }
     if name is "" | "." { continue }
     if name == ".." {
       position.go_up(@root.size)
@@ -100,6 +127,16 @@ pub fn Tree.look_up(self, path: Str) -> Lookup {
     }
 
     place = join(position.folder, name)
+    prove if @has_plain_picture(path) { place.bytes == path.bytes[..done - 1] }
+    prove if @has_plain_picture(path) and done <= path.size {
+      path[done - 1] == '/' and not pending.is_empty()
+    }
+
+    prove if @has_plain_picture(path) and done <= path.size {
+      place == path[..done - 1] and @nodes.get(place) == :folder
+    }
+
+    prove if @has_plain_picture(path) and done > path.size { place == path and pending.is_empty() }
     node = @nodes.get(place) else {
       if path_to_create(place, pending) is some(new_path) { trail.push(new_path) }
       return Lookup { target: :nothing, trail }
@@ -124,6 +161,16 @@ pub fn Tree.look_up(self, path: Str) -> Lookup {
 
   if position.height > 0 { return Lookup { target: :outside, trail } }
   Lookup { target: :folder(position.folder), trail: [] }  // No file can be saved over a folder.
+}
+
+// Whether this is the real path of a file that isn't empty.
+spec fn Tree.has_plain_picture(self, path: Str) -> Bool {
+  @nodes.get(path) is some(:file(_, size))
+    and size > 0
+    and (every name in path.split('/') { name is not "" | "." | ".." })
+    and every at, byte in path.bytes {
+      if byte == '/' { @nodes.get(path[..at]) == :folder }
+    }
 }
 
 // How far a lookup has come: a real folder in the tree, or `height` levels above the art folder. A
