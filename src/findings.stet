@@ -80,6 +80,28 @@ pub fn gather<E>(
     }
   }
 
+  // A picture that the game shows, even in the wrong language, is never called unused. Nor is a
+  // link that leads the game to it, and nor is anything if the game may show what the survey can't
+  // see.
+  claim if succeeds and result.notices.unused is some(pictures) {
+    every unused in pictures {
+      every found in result.resolved {
+        every at, view in fallbacks.views {
+          if found.outcomes[at] is not none
+              and survey.first_found(view, found.lookups) is some(folder) {
+            found.lookups[folder].target != :picture(unused.path)
+              and found.lookups[folder].target != :outside
+              and not found.lookups[folder].trail.has(unused.path)
+          }
+        }
+      }
+    }
+  }
+
+  claim if succeeds {
+    result.notices == notices.find(art, fallbacks, result.resolved, PictureNames(sides))
+  }
+
   resolved = survey.resolve_all(art, fallbacks, sides)
   digests = Map.of(decks.back_files(resolved).keys(), file => (file, read_digest(file, digest_of)))
   hidden_decks = decks.check_all(resolved, fallbacks.views.size, digests)

@@ -2,7 +2,7 @@
 import ./cards { PictureNames }
 import ./fallbacks { Fallbacks }
 import ./survey { Resolved }
-import ./tree { FileId, Tree }
+import ./tree { FileId, Tree, is_in_folder }
 
 // A symbolic link, and the real path that it leads to or, if it leads to none, the target it holds.
 pub data Link { path: Text, to: Text }
@@ -22,6 +22,32 @@ pub data Notices {
 }
 
 pub fn find(art: Tree, fallbacks: Fallbacks, resolved: [Resolved], names: PictureNames) -> Notices {
+  claim result.unused == unused_pictures(art, fallbacks, resolved, names)
+
+  // Every empty picture is noticed, and nothing else is called a placeholder.
+  claim every path: Text {
+    result.placeholders.has(path)
+      == (art.nodes.get(path) is some(:file(_, 0)) and names.is_picture(path))
+  }
+
+  // So is every symbolic link that leads from a language's or a shared folder into another one.
+  claim every path, node in art.nodes {
+    if node is :link(_)
+        and art.look_up(path).target is :picture(to)
+          | :placeholder(to)
+          | :folder(to)
+          | :special(to) {
+      result.crossing_links.has(Link { path, to }) == crosses(fallbacks, path, to)
+    }
+  }
+
+  claim every path, node in art.nodes {
+    if node is :link(to) {
+      result.broken_links.has(Link { path, to }) == (art.look_up(path).target is :nothing)
+        and result.outside_links.has(Link { path, to }) == (art.look_up(path).target is :outside)
+    }
+  }
+
   var notices = Notices {
     crossing_hard_links: crossing_hard_links(art, fallbacks),
     unused: unused_pictures(art, fallbacks, resolved, names),
@@ -45,6 +71,17 @@ pub fn find(art: Tree, fallbacks: Fallbacks, resolved: [Resolved], names: Pictur
 // A top folder that the fallback order doesn't name may be a language too, so only a shared one is
 // a safe place to lead.
 fn crosses(fallbacks: Fallbacks, link: Str, destination: Str) -> Bool {
+  // A link from one language's folder into another's always counts.
+  claim every own in fallbacks.languages {
+    every other in fallbacks.languages {
+      if is_in_folder(link, own)
+          and is_in_folder(destination, other)
+          and not fallbacks.shared.has(other) {
+        result == (own != other)
+      }
+    }
+  }
+
   from = link.cut('/').0
   to = destination.cut('/').0
   is_searched = fallbacks.languages.has(from) or fallbacks.shared.has(from)
@@ -64,6 +101,21 @@ fn crossing_hard_links(art: Tree, fallbacks: Fallbacks) -> List<List<Text>> {
   groups.values()
 }
 
+// Whether one of a side's combinations stops in this folder.
+spec fn stops_in(side: Resolved, view_count: Size, folder: Int) -> Bool {
+  any at in 0..view_count {
+    side.outcomes.get(at) is some(some(:picture(stop, _) | :missing(:blocked(stop, _))))
+      and stop == folder
+  }
+}
+
+// Whether one of a side's combinations stops at this name, or is led to it by links.
+spec fn reaches(side: Resolved, view_count: Size, path: Str) -> Bool {
+  any folder, lookup in side.lookups {
+    stops_in(side, view_count, folder) and lookup.trail.has(path)
+  }
+}
+
 // A picture counts as used even where it's the wrong language, since the game still shows it.
 fn unused_pictures(
   art: Tree,
@@ -71,20 +123,47 @@ fn unused_pictures(
   resolved: [Resolved],
   names: PictureNames,
 ) -> List<Unused>? {
+  claim (result is none) == resolved.any(side => side.leads_outside())
+  claim if result is some(pictures) {
+    every path: Text {
+      pictures.any(picture => picture.path == path)
+        == (art.nodes.has(path)
+          and names.is_picture(path)
+          and art.look_up(path).target is :picture(_)
+          and every side in resolved { not reaches(side, fallbacks.views.size, path) })
+    }
+  }
+
   // A link that leaves the art folder may dangle, so that the game goes on to a later picture. It
   // may also lead back in, to any picture at all.
   if resolved.any(side => side.leads_outside()) { return none }
 
   var used = Set<Text>(), searched = Set<Text>()
-  for side in resolved {
+  for done, side in resolved {
+    invariant every path: Text {
+      used.has(path)
+        == any earlier in resolved[..done] { reaches(earlier, fallbacks.views.size, path) }
+    }
+
     var is_taken = List.filled(side.lookups.size, false), is_searched = copy is_taken
     for at, view in fallbacks.views {
+      invariant is_taken.size == side.lookups.size
+      invariant every folder, taken in is_taken { taken == stops_in(side, at, folder) }
+
       outcome = side.outcomes[at] else continue
       if outcome.folder() is some(folder) { is_taken[folder] = true }
       for folder in view.search { is_searched[folder] = true }
     }
 
+    spec used_before = used
     for folder, lookup in side.lookups {
+      invariant every path: Text {
+        used.has(path)
+          == (used_before.has(path) or any earlier in 0..folder {
+            is_taken[earlier] and side.lookups[earlier].trail.has(path)
+          })
+      }
+
       if is_taken[folder] { used.extend(lookup.trail) }
       if is_searched[folder] and lookup.target is :picture(_) { searched.extend(lookup.trail) }
     }

@@ -84,6 +84,9 @@ pub fn Tree.look_up(self, path: Str) -> Lookup {
   // A picture is a regular file in the art folder, and is never empty.
   claim if result.target is :picture(file) { @nodes.get(file) is some(:file(_, size)) and size > 0 }
 
+  // The trail to a file ends with that file.
+  claim if result.target is :picture(file) { result.trail.last() == file }
+
   // One that takes no link to reach is always found.
   claim if @has_plain_picture(path) { result.target == :picture(path) }
 
