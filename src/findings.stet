@@ -5,7 +5,7 @@ import ./fallbacks { Fallbacks }
 import ./notices { Notices }
 import ./survey { Resolved }
 import ./tree { Tree }
-import ./work { Job, WorkList }
+import ./work { Job, Places, WorkList }
 
 pub data Findings {
   fallbacks: Fallbacks,
@@ -107,7 +107,7 @@ pub fn gather<E>(
   hidden_decks = decks.check_all(resolved, fallbacks.views.size, digests)
   names = PictureNames(sides)
   noticed = notices.find(art, fallbacks, resolved, names)
-  work_list = work.plan(art, fallbacks, resolved, names)
+  work_list = work.plan(art, fallbacks, resolved, Places(art, names))
   Findings { fallbacks, resolved, digests, decks: hidden_decks, notices: noticed, work: work_list }
 }
 

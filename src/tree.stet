@@ -48,6 +48,7 @@ pub data Lookup {
   // The real paths at which a newly saved file would become the target: the name itself, and then
   // each place that its links lead to.
   trail: List<Text>,
+  dead_end: Text? = none,  // the absent path that a link led to, if one did
 }
 
 // The language's folder or other top folder that a path is in. It's none for a name that's directly
@@ -141,8 +142,10 @@ pub fn Tree.look_up(self, path: Str) -> Lookup {
 
     prove if @has_plain_picture(path) and done > path.size { place == path and pending.is_empty() }
     node = @nodes.get(place) else {
-      if path_to_create(place, pending) is some(new_path) { trail.push(new_path) }
-      return Lookup { target: :nothing, trail }
+      sought = heading_for(place, pending)
+      dead_end = if links_followed > 0 { some(sought) } else { none }
+      if ends_in_a_file(pending) { trail.push(sought) }
+      return Lookup { target: :nothing, trail, dead_end }
     }
 
     if pending.is_empty() { trail.push(place) }
@@ -195,12 +198,16 @@ fn join(folder: Str, name: Str) -> Text {
   if folder.is_empty() { name } else { "{folder}/{name}" }
 }
 
-// The file that a lookup was heading for when it found `absent` missing. `pending` has the names
-// that were left, last first.
-fn path_to_create(absent: Str, pending: [Text]) -> Text? {
-  if pending.has("..") or pending.first() is some("" | ".") { return none }
+// Whether a new file would end a lookup that has these names left, last first.
+fn ends_in_a_file(pending: [Text]) -> Bool {
+  not pending.has("..") and pending.first() is not some("" | ".")
+}
+
+// The deepest path that a lookup was heading for when it found `absent` missing.
+fn heading_for(absent: Str, pending: [Text]) -> Text {
   var path: Text = absent
   for name in reverse pending {
+    if name == ".." { break }
     if name is not "" | "." { path.add("/{name}") }
   }
 

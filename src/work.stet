@@ -40,12 +40,31 @@ type Spot {
   distance: Size = 0,      // how far down their fallback orders it is, for all that it fixes
 }
 
-pub fn plan(
-  art: Tree,
-  fallbacks: Fallbacks,
-  resolved: [Resolved],
-  names: PictureNames,
-) -> WorkList {
+// The paths at which a picture may be asked for.
+pub type Places { names: PictureNames, not_folders: Set<Text> }
+
+pub fn Places.new(art: Tree, names: PictureNames) -> Places {
+  var not_folders = Set<Text>()
+  for path, node in art.nodes {
+    if node is not :link(_) { continue }
+    end = art.look_up(path).dead_end else continue
+    if names.is_picture(path) or names.is_picture(end) { not_folders.add(end) }
+  }
+
+  Places { names, not_folders }
+}
+
+// A link may dangle at a name that's meant for a folder, which is no place for a picture. Or it may
+// dangle at one that's meant for a picture, and a new folder there would stop the game's search.
+fn Places.allows(self, path: Str) -> Bool {
+  for at, byte in path.bytes {
+    if byte == '/' and @not_folders.has(path[..at]) { return false }
+  }
+
+  @names.is_picture(path)
+}
+
+pub fn plan(art: Tree, fallbacks: Fallbacks, resolved: [Resolved], places: Places) -> WorkList {
   // The jobs that put the most right come first, and none is pointless.
   claim every at in 1..result.jobs.size {
     result.jobs[at - 1].puts_right >= result.jobs[at].puts_right
@@ -53,7 +72,7 @@ pub fn plan(
 
   claim every job in result.jobs { job.puts_right > 0 }
 
-  (needs, paths) = find_needs(fallbacks, resolved, names)
+  (needs, paths) = find_needs(fallbacks, resolved, places)
   spots = rate_spots(needs, paths)
 
   // Each spot waits under the count that it last had. Counts only fall, so a spot that still has
@@ -101,16 +120,15 @@ fn link_at(art: Tree, path: Str) -> LinkKind? {
 fn find_needs(
   fallbacks: Fallbacks,
   resolved: [Resolved],
-  names: PictureNames,
+  places: Places,
 ) -> (List<Need>, List<Text>) {
   var needs = List<Need>(), positions = Map<Text, Size>()
   for side, found in resolved {
     if not found.side.has_text and found.missing_count() == 0 { continue }
 
-    // A link may dangle at a name that's meant for a folder, which is no place for a picture.
     spots_by_folder = found.lookups.map(lookup => {
       lookup.trail
-        .filter(path => names.is_picture(path))
+        .filter(path => places.allows(path))
         .map(path => positions.get_or_insert(path, positions.size))
     })
 

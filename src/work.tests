@@ -3,7 +3,8 @@ import ./sketch { sides_of, small_game, small_order, tree_of }
 fn work_for(rows: Str, lines: [Str], order: Fallbacks = small_game()) -> List<Text> {
   sides = sides_of(rows)
   art = tree_of(lines)
-  list = plan(art, order, survey.resolve_all(art, order, sides), PictureNames(sides))
+  places = Places(art, PictureNames(sides))
+  list = plan(art, order, survey.resolve_all(art, order, sides), places)
   var summary = list.jobs.map(job => {
     "{job.puts_right} {job.path}" + if job.spoils > 0 { " spoils {job.spoils}" } else { "" }
   })
@@ -47,7 +48,26 @@ test "no picture can mend a folder that links to another language" {
 
 test "a picture isn't asked for where a folder should be" {
   lines: List<Str> = ["de/base/1x/a.png -> ../../../common", "en/base/1x/a.png -> ../../../common"]
-  expect work_for("A,,a.png,,,", lines) == ["4 common/base/1x/a.png"]
+  expect work_for("A,,a.png,,,", lines) == ["4 en/base/1x/a.png"]
+}
+
+test "a picture isn't asked for if its new folder would stop the search at a broken link" {
+  target = each("common", "common/", "common/base", "common/base/..")
+  lines: List<Text> = ["de/base/1x/a.png -> ../../../{target}"]
+
+  // With common/base/1x/a.png, German would find a folder first.
+  expect work_for("A,,a.png,,,", lines.map(line => line[..])) == ["4 en/base/1x/a.png"]
+}
+
+test "a picture isn't asked for inside a name that the game tries first" {
+  lines: List<Str> = ["de/base/2x -> 1x/a.png", "de/base/1x/b.png"]
+  expect work_for("A,,a.png,,yes,", lines) == ["2 de/base/1x/a.png", "2 en/base/1x/a.png"]
+  expect not Places(tree_of(lines), PictureNames([])).allows("de/base/1x/a.png/a.png")
+}
+
+test "a picture may be asked for in the folder that a broken folder link is waiting for" {
+  expect work_for("A,,a.png,,,", ["en/base -> ../store", "de/base -> ../store", "common empty"])
+    == ["4 store/1x/a.png"]
 }
 
 test "of two equal pictures, the one that spoils nothing is asked for" {

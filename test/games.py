@@ -73,6 +73,7 @@ def build_art(rng, places):
         "empty": 1,
         "link": 4,
         "folder link": 1,
+        "link to a folder": 0.5,
         "hard link": 1,
         "outside": 0.1,
         "link by mount": 0.1,
@@ -96,6 +97,8 @@ def add_entry(rng, kind, places, files):
     if kind.startswith("folder link"):
         depth = rng.randint(2, min(path.count("/"), other.count("/")))
         path, other = ("/".join(name.split("/")[:depth]) for name in (path, other))
+    elif kind == "link to a folder":
+        other = "/".join(other.split("/")[: rng.randint(2, other.count("/"))])
     elif kind == "notes":
         path = os.path.dirname(path) + "/" + rng.choice([".gitkeep", "README.md"])
     folder = os.path.dirname(path)
@@ -120,8 +123,9 @@ def add_entry(rng, kind, places, files):
         os.symlink(os.path.abspath("elsewhere.png"), path)
     elif kind.endswith("by mount"):
         os.symlink(os.path.abspath("mount/" + other), path)  # A check may put something there.
-    elif kind in ("link", "folder link"):
+    elif kind in ("link", "folder link", "link to a folder"):
         if kind == "link" and files and rng.random() < 0.5:
             other = rng.choice(files)
         relative = os.path.relpath(other, os.path.realpath(folder))
-        os.symlink(rng.choice([relative, "./" + relative, os.path.abspath(other)]), path)
+        ending = rng.choice(["", "", "/"]) if "folder" in kind else ""
+        os.symlink(rng.choice([relative, "./" + relative, os.path.abspath(other)]) + ending, path)
