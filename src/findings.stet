@@ -141,7 +141,7 @@ pub fn Findings.cautions(self, job: Job) -> List<Text> {
     cautions.push("delete the link first, or saving will overwrite another picture")
   }
 
-  if job.replaces == :hard {
+  if job.replaces == :hard_across_folders {
     cautions.push("it's a hard link: if this name is the rightful one, replace only the others")
   }
 

@@ -122,6 +122,16 @@ test "the work list can't tell which of two hard links is wrong, and says so" {
   expect report.count("if this name is the rightful one, replace only the others") == 2
 }
 
+test "the work list warns of a placeholder that's hard-linked within its own language" {
+  lines: List<Str> = ["en/base/1x/a.png empty", "en/base/1x/b.png = en/base/1x/a.png"]
+  expect report_on("A,,a.png,,,", lines).contains("""
+      4  en/base/1x/a.png  (face of A)
+           delete the link first, or saving will overwrite another picture
+
+    Missing combinations
+    """)
+}
+
 test "the work list owns up to what it can't put right" {
   expect report_on("A,,a.png,,yes,", ["en/base/1x/a.png", "de -> en"]).contains(
     "No picture can put 2 combinations right until the folders or their links are mended."

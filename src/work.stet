@@ -6,7 +6,7 @@ import ./fallbacks { Fallbacks }
 import ./survey { Resolved }
 import ./tree { Tree, top_folder }
 
-pub type LinkKind = symbolic | hard
+pub type LinkKind = symbolic | hard | hard_across_folders
 
 pub data Job {
   path: Text,           // where to save the picture, in place of any file or link that's there
@@ -111,7 +111,8 @@ pub fn plan(art: Tree, fallbacks: Fallbacks, resolved: [Resolved], places: Place
 fn link_at(art: Tree, path: Str) -> LinkKind? {
   match art.nodes.get(path) {
     some(:link(_)) => :symbolic
-    some(:file(id, _)) if art.homes[id].size > 1 => :hard
+    some(:file(id, _)) if art.homes[id].size > 1 => :hard_across_folders
+    some(:file(id, _)) if art.hard_linked.has(id) => :hard
     some(:file(_, _) | :folder | :special) | none => none
   }
 }

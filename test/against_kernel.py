@@ -80,6 +80,9 @@ def check_work(game, results, jobs):
             fixes[place] = {key for key in missing if after[key][2] == place}
 
     for job in jobs:
+        path = "art/" + job["picture"]
+        is_link = os.path.islink(path) or (os.path.isfile(path) and os.stat(path).st_nlink > 1)
+        assert ("delete the link first" in job["caution"]) == is_link
         fixed = fixes[job["picture"]] & missing
         assert int(job["puts_right"]) == len(fixed) == max(len(keys & missing) for keys in fixes.values())
         missing -= fixed
