@@ -4,7 +4,7 @@
 import ./cards { PictureNames }
 import ./fallbacks { Fallbacks }
 import ./survey { Resolved }
-import ./tree { Tree, top_folder }
+import ./tree { Lookup, Tree, top_folder }
 
 pub type LinkKind = symbolic | hard | hard_across_folders
 
@@ -21,16 +21,21 @@ pub data WorkList {
   left_over: Size,  // missing combinations that no picture can put right, as when de/ links to en/
 }
 
-// A combination that's missing, or that a picture in the wrong language could spoil.
+// What one combination asks of a new picture.
 type Need {
   side: Size,
-  language: Text?,  // none if it has no text, so that any language will do
-  is_missing: Bool,
+  language: Text?,    // none if it has no text, so that any language will do
   spots: List<Size>,  // in the order that the game reaches them, up to where it stops today
 }
 
 fn Need.accepts(self, path: Str) -> Bool {
   if @language is some(language) { top_folder(path) == language } else { true }
+}
+
+type Needs {
+  missing: List<Need>,
+  at_risk: List<Need>,  // These pass, but a picture in the wrong language could spoil them.
+  paths: List<Text>,    // of each spot that they name
 }
 
 type Spot {
@@ -39,6 +44,9 @@ type Spot {
   risk: Size = 0,          // how many combinations that pass today it would spoil
   distance: Size = 0,      // how far down their fallback orders it is, for all that it fixes
 }
+
+// A spot that's on the work list, and those of its fixes that no earlier one has.
+type Pick { spot: Size, fixed: List<Size> }
 
 // The paths at which a picture may be asked for.
 pub type Places { names: PictureNames, not_folders: Set<Text> }
@@ -72,8 +80,24 @@ pub fn plan(art: Tree, fallbacks: Fallbacks, resolved: [Resolved], places: Place
 
   claim every job in result.jobs { job.puts_right > 0 }
 
-  (needs, paths) = find_needs(fallbacks, resolved, places)
-  spots = rate_spots(needs, paths)
+  needs = find_needs(fallbacks, resolved, places)
+  (picks, is_right) = pick_best_first(rate_spots(needs), needs.missing.size)
+  spoiled = count_spoiled(needs, is_right, picks)
+  jobs = picks.map(pick => Job {
+    path: needs.paths[pick.spot],
+    puts_right: pick.fixed.size,
+    sides: Set.of(pick.fixed.map(need => needs.missing[need].side)).keys(),
+    replaces: link_at(art, needs.paths[pick.spot]),
+    spoils: spoiled.get(pick.spot) else 0,
+  })
+
+  WorkList { jobs, left_over: is_right.count(right => not right) }
+}
+
+// Also returns whether the picks put each missing need right.
+fn pick_best_first(spots: [Spot], need_count: Size) -> (List<Pick>, List<Bool>) {
+  claim every at in 1..result.0.size { result.0[at - 1].fixed.size >= result.0[at].fixed.size }
+  claim every pick in result.0 { pick.fixed.size > 0 }
 
   // Each spot waits under the count that it last had. Counts only fall, so a spot that still has
   // the highest count when it's counted again is the best that's left.
@@ -81,13 +105,12 @@ pub fn plan(art: Tree, fallbacks: Fallbacks, resolved: [Resolved], places: Place
   var waiting = List.filled(most + 1, List<Size>())
   for at, spot in spots { waiting[spot.fixes.size].push(at) }
 
-  var jobs = List<Job>(), is_right = needs.map(need => not need.is_missing)
+  var picks = List<Pick>(), is_right = List.filled(need_count, false)
   for count in reverse 1..most + 1 {
-    invariant every job in jobs { job.puts_right >= count }
+    invariant every pick in picks { pick.fixed.size >= count }
 
-    for at in waiting[count].sorted_by(
-      at => (spots[at].risk, spots[at].distance, spots[at].path[..])
-    ) {
+    queue = waiting[count].sorted_by(at => (spots[at].risk, spots[at].distance, spots[at].path[..]))
+    for at in queue {
       fixed = spots[at].fixes.filter(need => not is_right[need])
       if fixed.size != count {
         waiting[fixed.size].push(at)
@@ -95,17 +118,11 @@ pub fn plan(art: Tree, fallbacks: Fallbacks, resolved: [Resolved], places: Place
       }
 
       for need in fixed { is_right[need] = true }
-      sides = Set.of(fixed.map(need => needs[need].side)).keys()
-      path = spots[at].path
-      jobs.push(Job { path, puts_right: fixed.size, sides, replaces: link_at(art, path) })
+      picks.push(Pick { spot: at, fixed })
     }
   }
 
-  spoiled = count_spoiled(needs, is_right, paths, jobs)
-  WorkList {
-    jobs: jobs.map(job => Job { ..job, spoils: spoiled.get(job.path) else 0 }),
-    left_over: is_right.count(right => not right),
-  }
+  (picks, is_right)
 }
 
 fn link_at(art: Tree, path: Str) -> LinkKind? {
@@ -117,52 +134,70 @@ fn link_at(art: Tree, path: Str) -> LinkKind? {
   }
 }
 
-// Returns the needs, and the path of each spot that they name.
-fn find_needs(
-  fallbacks: Fallbacks,
-  resolved: [Resolved],
-  places: Places,
-) -> (List<Need>, List<Text>) {
-  var needs = List<Need>(), positions = Map<Text, Size>()
+fn find_needs(fallbacks: Fallbacks, resolved: [Resolved], places: Places) -> Needs {
+  var missing = List<Need>(), at_risk = List<Need>(), numbering = Numbering {}
   for side, found in resolved {
     if not found.side.has_text and found.missing_count() == 0 { continue }
 
-    spots_by_folder = found.lookups.map(lookup => {
-      lookup.trail
-        .filter(path => places.allows(path))
-        .map(path => positions.get_or_insert(path, positions.size))
-    })
-
+    spots_by_folder = numbering.spots_by_folder(found.lookups, places)
     for at, view in fallbacks.views {
       outcome = found.outcomes[at] else continue
       is_missing = outcome is :missing(_)
       if not is_missing and not found.side.has_text { continue }
 
-      var spots = List<Size>()
-      for folder in view.search {
-        for spot in spots_by_folder[folder] { spots.push_unique(spot) }
-        if outcome.folder() == folder { break }
-      }
-
       language = if found.side.has_text { some(view.language) } else { none }
-      needs.push(Need { side, language, is_missing, spots })
+      spots = spots_reached(view.search, outcome.folder(), spots_by_folder)
+      need = Need { side, language, spots }
+      if is_missing { missing.push(need) } else { at_risk.push(need) }
     }
   }
 
-  (needs, positions.keys())
+  Needs { missing, at_risk, paths: numbering.positions.keys() }
 }
 
-fn rate_spots(needs: [Need], paths: [Text]) -> List<Spot> {
-  var spots = paths.map(path => Spot { path })
-  for index, need in needs {
+// Gives each spot a position, in the order that they're met.
+type Numbering { positions: Map<Text, Size> = Map() }
+
+fn Numbering.spots_by_folder(edit self, lookups: [Lookup], places: Places) -> List<List<Size>> {
+  var by_folder = List<List<Size>>()
+  for lookup in lookups { by_folder.push(@spots_on(lookup.trail, places)) }
+  by_folder
+}
+
+fn Numbering.spots_on(edit self, trail: [Text], places: Places) -> List<Size> {
+  var spots = List<Size>()
+  for path in trail {
+    if places.allows(path) { spots.push(@positions.get_or_insert(path, @positions.size)) }
+  }
+
+  spots
+}
+
+fn spots_reached(search: [Size], stop: Size?, spots_by_folder: [List<Size>]) -> List<Size> {
+  var spots = List<Size>()
+  for folder in search {
+    for spot in spots_by_folder[folder] { spots.push_unique(spot) }
+    if stop == folder { break }
+  }
+
+  spots
+}
+
+fn rate_spots(needs: Needs) -> List<Spot> {
+  var spots = needs.paths.map(path => Spot { path })
+  for index, need in needs.missing {
     for distance, at in need.spots {
       edit spot = spots[at]
-      if need.is_missing and need.accepts(spot.path) {
+      if need.accepts(spot.path) {
         spot.fixes.push(index)
         spot.distance += distance
-      } else if not need.is_missing and not need.accepts(spot.path) {
-        spot.risk += 1
       }
+    }
+  }
+
+  for need in needs.at_risk {
+    for at in need.spots {
+      if not need.accepts(spots[at].path) { spots[at].risk += 1 }
     }
   }
 
@@ -170,17 +205,26 @@ fn rate_spots(needs: [Need], paths: [Text]) -> List<Spot> {
 }
 
 // Once every job is done, a combination gets the first new picture that the game reaches. This
-// counts, by that picture's path, those that would have been right but for its language.
-fn count_spoiled(needs: [Need], is_right: [Bool], paths: [Text], jobs: [Job]) -> Map<Text, Size> {
-  planned = Set.of(jobs.map(job => job.path))
-  is_planned = paths.map(path => planned.has(path))
-  var spoiled = Map<Text, Size>()
-  for at, need in needs {
-    first = need.spots.first_where(spot => is_planned[spot]) else continue
-    if is_right[at] and not need.accepts(paths[first]) {
-      spoiled.get_or_insert(paths[first], 0) += 1
+// counts, by that picture's spot, those that would have been right but for its language.
+fn count_spoiled(needs: Needs, is_right: [Bool], picks: [Pick]) -> Map<Size, Int> {
+  var is_planned = List.filled(needs.paths.size, false)
+  for pick in picks { is_planned[pick.spot] = true }
+
+  var spoiled = Map<Size, Int>()
+  for at, need in needs.missing {
+    if is_right[at] and need.spoiler(needs.paths, is_planned) is some(spot) {
+      spoiled.increment(spot)
     }
   }
 
+  for need in needs.at_risk {
+    if need.spoiler(needs.paths, is_planned) is some(spot) { spoiled.increment(spot) }
+  }
+
   spoiled
+}
+
+fn Need.spoiler(self, paths: [Text], is_planned: [Bool]) -> Size? {
+  first = try @spots.first_where(spot => is_planned[spot])
+  if @accepts(paths[first]) { none } else { first }
 }
