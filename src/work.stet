@@ -1,6 +1,8 @@
 // The artists' work list: which pictures to supply, the most useful first.
 //
 // A *spot* is a real path at which a new picture would change what some combination gets.
+part proofs/work
+
 import ./cards { PictureNames }
 import ./fallbacks { Fallbacks }
 import ./survey { Resolved }
@@ -96,29 +98,78 @@ pub fn plan(art: Tree, fallbacks: Fallbacks, resolved: [Resolved], places: Place
 
 // Also returns whether the picks put each missing need right.
 fn pick_best_first(spots: [Spot], need_count: Size) -> (List<Pick>, List<Bool>) {
+  proved require every spot in spots {
+    every need in spot.fixes { need < need_count }
+  }
+
   claim every at in 1..result.0.size { result.0[at - 1].fixed.size >= result.0[at].fixed.size }
   claim every pick in result.0 { pick.fixed.size > 0 }
+  claim each_is_best(spots, result.0)
+  claim every spot in spots { gain(spots, result.0, spot) == 0 }
+  claim marks_fixed(spots, result.0, result.1) and result.1.size == need_count
 
   // Each spot waits under the count that it last had. Counts only fall, so a spot that still has
   // the highest count when it's counted again is the best that's left.
   most = spots.map(spot => spot.fixes.size).max() else 0
   var waiting = List.filled(most + 1, List<Size>())
-  for at, spot in spots { waiting[spot.fixes.size].push(at) }
+  for at, spot in spots {
+    invariant waiting.size == most + 1
+    invariant every done in 0..at { waiting[spots[done].fixes.size].has(done) }
+
+    waiting[spot.fixes.size].push(at)
+  }
 
   var picks = List<Pick>(), is_right = List.filled(need_count, false)
+  spec var last_count = spots.map(spot => Int(spot.fixes.size))
   for count in reverse 1..most + 1 {
     invariant every pick in picks { pick.fixed.size >= count }
+    invariant every i in 1..picks.size { picks[i - 1].fixed.size >= picks[i].fixed.size }
+    invariant is_right.size == need_count
+    invariant each_is_best(spots, picks) and marks_fixed(spots, picks, is_right)
+    invariant last_count.size == spots.size and waiting.size == most + 1
+    invariant every at, spot in spots {
+      0 <= gain(spots, picks, spot) <= last_count[at] < count
+        and (last_count[at] == 0 or waiting[last_count[at]].has(at))
+    }
 
     queue = waiting[count].sorted_by(at => (spots[at].risk, spots[at].distance, spots[at].path[..]))
-    for at in queue {
+    for turn, at in queue {
+      invariant every pick in picks { pick.fixed.size >= count }
+      invariant every i in 1..picks.size { picks[i - 1].fixed.size >= picks[i].fixed.size }
+      invariant is_right.size == need_count
+      invariant each_is_best(spots, picks) and marks_fixed(spots, picks, is_right)
+      invariant last_count.size == spots.size and waiting.size == most + 1
+      invariant every other, spot in spots {
+        0 <= gain(spots, picks, spot) <= last_count[other] <= count
+          and if last_count[other] == count {
+            queue[turn..].has(other)
+          } else {
+            last_count[other] == 0 or waiting[last_count[other]].has(other)
+          }
+      }
+
       fixed = spots[at].fixes.filter(need => not is_right[need])
+      proof counting_again(spots, picks, is_right, spots[at])
+      prove fixed.size == gain(spots, picks, spots[at])
       if fixed.size != count {
         waiting[fixed.size].push(at)
+        spec last_count = last_count.with_item_at(at, fixed.size)
         continue
       }
 
-      for need in fixed { is_right[need] = true }
+      spec was_right = is_right
+      for done, need in fixed {
+        invariant is_right.size == was_right.size
+        invariant every other, right in is_right {
+          right == (was_right[other] or fixed[..done].has(other))
+        }
+
+        is_right[need] = true
+      }
+
+      proof adding_a_pick(spots, picks, Pick { spot: at, fixed })
       picks.push(Pick { spot: at, fixed })
+      spec last_count = last_count.with_item_at(at, 0)
     }
   }
 
@@ -184,6 +235,10 @@ fn spots_reached(search: [Size], stop: Size?, spots_by_folder: [List<Size>]) -> 
 }
 
 fn rate_spots(needs: Needs) -> List<Spot> {
+  claim every spot in result {
+    every need in spot.fixes { need < needs.missing.size }
+  }
+
   var spots = needs.paths.map(path => Spot { path })
   for index, need in needs.missing {
     for distance, at in need.spots {
