@@ -4,7 +4,7 @@
 part proofs/work
 
 import ./cards { PictureNames }
-import ./fallbacks { Fallbacks }
+import ./fallbacks { Fallbacks, View }
 import ./survey { Resolved }
 import ./tree { Lookup, Tree, top_folder }
 
@@ -72,6 +72,34 @@ fn Places.allows(self, path: Str) -> Bool {
   }
 
   @names.is_picture(path)
+}
+
+pub spec data Combination { found: Resolved, view: View }
+
+pub spec fn missing_combinations(resolved: [Resolved], views: [View]) -> [Combination] {
+  resolved.flat_map(found => missing_in(found, views))
+}
+
+spec fn missing_in(found: Resolved, views: [View]) -> [Combination] {
+  view = views.last() else return []
+  at = views.size - 1
+  is_missing = found.outcomes.get(at) is some(some(:missing(_)))
+  missing_in(found, views[..at]) + if is_missing { [Combination { found, view }] } else { [] }
+}
+
+// Whether the game would open a new file at this path before anything that's there today.
+spec fn comes_first(search: [Size], lookups: [Lookup], path: Str) -> Bool {
+  any at, folder in search {
+    lookups.get(folder) is some(lookup)
+      and lookup.trail.has(path)
+      and finds_nothing(search[..at], lookups)
+  }
+}
+
+spec fn finds_nothing(search: [Size], lookups: [Lookup]) -> Bool {
+  every folder in search {
+    lookups.get(folder) is some(lookup) and lookup.target is :nothing
+  }
 }
 
 pub fn plan(art: Tree, fallbacks: Fallbacks, resolved: [Resolved], places: Places) -> WorkList {
@@ -186,19 +214,41 @@ fn link_at(art: Tree, path: Str) -> LinkKind? {
 }
 
 fn find_needs(fallbacks: Fallbacks, resolved: [Resolved], places: Places) -> Needs {
+  claim describes_all(result, missing_combinations(resolved, fallbacks.views), places)
+
   var missing = List<Need>(), at_risk = List<Need>(), numbering = Numbering {}
   for side, found in resolved {
+    invariant numbering.has_only(places)
+    invariant numbers_all(
+      numbering,
+      places,
+      missing,
+      missing_combinations(resolved[..side], fallbacks.views),
+    )
+
+    proof one_more_side(resolved, fallbacks.views, side)
     if not found.side.has_text and found.missing_count() == 0 { continue }
 
+    spec earlier = missing_combinations(resolved[..side], fallbacks.views)
+    spec numbered_before = numbering
     spots_by_folder = numbering.spots_by_folder(found.lookups, places)
+    proof numbers_last(numbered_before, numbering, places, missing, earlier)
     for at, view in fallbacks.views {
+      invariant numbers_all(
+        numbering,
+        places,
+        missing,
+        earlier + missing_in(found, fallbacks.views[..at]),
+      )
+
       outcome = found.outcomes[at] else continue
       is_missing = outcome is :missing(_)
       if not is_missing and not found.side.has_text { continue }
 
       language = if found.side.has_text { some(view.language) } else { none }
-      spots = spots_reached(view.search, outcome.folder(), spots_by_folder)
+      spots = spots_reached(view.search, found.lookups, spots_by_folder)
       need = Need { side, language, spots }
+      proof one_more_need(numbering, places, spots_by_folder, need, Combination { found, view })
       if is_missing { missing.push(need) } else { at_risk.push(need) }
     }
   }
@@ -208,27 +258,65 @@ fn find_needs(fallbacks: Fallbacks, resolved: [Resolved], places: Places) -> Nee
 
 // Gives each spot a position, in the order that they're met.
 type Numbering { positions: Map<Text, Size> = Map() }
+  claim every at, entry in @positions.entry_list() { entry.value == at }
 
 fn Numbering.spots_by_folder(edit self, lookups: [Lookup], places: Places) -> List<List<Size>> {
+  claim @extends(old self) and if (old self).has_only(places) { @has_only(places) }
+  claim result.size == lookups.size
+  claim every at, spots in result { @numbers_trail(places, spots, lookups[at].trail) }
+
   var by_folder = List<List<Size>>()
-  for lookup in lookups { by_folder.push(@spots_on(lookup.trail, places)) }
+  for lookup in lookups {
+    invariant @extends(old self) and if (old self).has_only(places) { @has_only(places) }
+    invariant every at, spots in by_folder {
+      at < lookups.size and @numbers_trail(places, spots, lookups[at].trail)
+    }
+
+    by_folder.push(@spots_on(lookup.trail, places))
+  }
+
   by_folder
 }
 
 fn Numbering.spots_on(edit self, trail: [Text], places: Places) -> List<Size> {
+  claim @extends(old self) and if (old self).has_only(places) { @has_only(places) }
+  claim @numbers_trail(places, result, trail)
+
   var spots = List<Size>()
-  for path in trail {
+  for at, path in trail {
+    invariant @extends(old self) and if (old self).has_only(places) { @has_only(places) }
+    invariant @numbers_trail(places, spots, trail[..at])
+
     if places.allows(path) { spots.push(@positions.get_or_insert(path, @positions.size)) }
   }
 
   spots
 }
 
-fn spots_reached(search: [Size], stop: Size?, spots_by_folder: [List<Size>]) -> List<Size> {
+fn spots_reached(search: [Size], lookups: [Lookup], spots_by_folder: [List<Size>]) -> List<Size> {
+  claim result.all_distinct(spot => spot)
+  claim every spot: Size {
+    result.has(spot) == is_reached(search, lookups, spots_by_folder, spot)
+  }
+
   var spots = List<Size>()
-  for folder in search {
-    for spot in spots_by_folder[folder] { spots.push_unique(spot) }
-    if stop == folder { break }
+  for at, folder in search {
+    invariant spots.all_distinct(spot => spot) and finds_nothing(search[..at], lookups)
+    invariant every spot: Size {
+      spots.has(spot) == is_reached(search[..at], lookups, spots_by_folder, spot)
+    }
+
+    spec had = spots
+    for done, spot in spots_by_folder[folder] {
+      invariant spots.all_distinct(each => each)
+      invariant every other: Size {
+        spots.has(other) == (had.has(other) or spots_by_folder[folder][..done].has(other))
+      }
+
+      spots.push_unique(spot)
+    }
+
+    if lookups[folder].target is not :nothing { break }
   }
 
   spots

@@ -40,3 +40,126 @@ proof fn adding_a_pick(spots: [Spot], picks: [Pick], pick: Pick) {
     0 <= gain(spots, picks + [pick], spot) <= gain(spots, picks, spot)
   }
 }
+
+spec fn Numbering.has_only(self, places: Places) -> Bool {
+  every path, _ in @positions { places.allows(path) }
+}
+
+// Whether this keeps the older positions, and gives every other path a new one.
+spec fn Numbering.extends(self, older: Numbering) -> Bool {
+  older.positions.size <= @positions.size
+    and (every path, at in older.positions { @positions.get(path) == at })
+    and every path, at in @positions { older.positions.has(path) or at >= older.positions.size }
+}
+
+spec fn Numbering.names(self, spots: [Size], path: Str) -> Bool {
+  @positions.get(path) is some(at) and spots.has(at)
+}
+
+spec fn Numbering.numbers_trail(self, places: Places, spots: [Size], trail: [Text]) -> Bool {
+  (every at in spots { at < @positions.size }) and every path: Text {
+    @names(spots, path) == (places.allows(path) and trail.has(path))
+  }
+}
+
+spec fn is_reached(search: [Size], lookups: [Lookup], by_folder: [List<Size>], spot: Size) -> Bool {
+  any at, folder in search {
+    by_folder.get(folder) is some(spots)
+      and spots.has(spot)
+      and finds_nothing(search[..at], lookups)
+  }
+}
+
+spec fn has_language_of(need: Need, wanted: Combination) -> Bool {
+  if wanted.found.side.has_text {
+    need.language == wanted.view.language
+  } else {
+    need.language is none
+  }
+}
+
+spec fn numbers_need(
+  numbering: Numbering,
+  places: Places,
+  need: Need,
+  wanted: Combination,
+) -> Bool {
+  has_language_of(need, wanted)
+    and need.spots.all_distinct(spot => spot)
+    and (every at in need.spots { at < numbering.positions.size })
+    and every path: Text {
+      numbering.names(need.spots, path)
+        == (places.allows(path) and comes_first(wanted.view.search, wanted.found.lookups, path))
+    }
+}
+
+spec fn numbers_all(
+  numbering: Numbering,
+  places: Places,
+  needs: [Need],
+  missing: [Combination],
+) -> Bool {
+  needs.size == missing.size
+    and every at, need in needs { numbers_need(numbering, places, need, missing[at]) }
+}
+
+spec fn describes(paths: [Text], places: Places, need: Need, wanted: Combination) -> Bool {
+  has_language_of(need, wanted)
+    and need.spots.all_distinct(spot => spot)
+    and (every at, path in paths {
+      need.spots.any(spot => spot == at)
+        == comes_first(wanted.view.search, wanted.found.lookups, path)
+    })
+    and every path: Text {
+      if places.allows(path) and comes_first(wanted.view.search, wanted.found.lookups, path) {
+        paths.has(path)
+      }
+    }
+}
+
+// Whether there's a need for each missing combination, and a spot for each path that could help.
+spec fn describes_all(needs: Needs, missing: [Combination], places: Places) -> Bool {
+  needs.missing.size == missing.size
+    and (every path in needs.paths { places.allows(path) })
+    and every at, need in needs.missing { describes(needs.paths, places, need, missing[at]) }
+}
+
+proof fn one_more_side(resolved: [Resolved], views: [View], side: Int) {
+  require 0 <= side < resolved.size
+  claim missing_combinations(resolved[..side + 1], views)
+    == missing_combinations(resolved[..side], views) + missing_in(resolved[side], views)
+  claim if every outcome in resolved[side].outcomes { outcome is not some(:missing(_)) } {
+    missing_in(resolved[side], views).size == 0
+  }
+}
+
+proof fn numbers_last(
+  older: Numbering,
+  newer: Numbering,
+  places: Places,
+  needs: [Need],
+  missing: [Combination],
+) {
+  require newer.extends(older), numbers_all(older, places, needs, missing)
+  claim numbers_all(newer, places, needs, missing)
+}
+
+proof fn one_more_need(
+  numbering: Numbering,
+  places: Places,
+  by_folder: [List<Size>],
+  need: Need,
+  wanted: Combination,
+) {
+  require by_folder.size == wanted.found.lookups.size
+  require every at, spots in by_folder {
+    numbering.numbers_trail(places, spots, wanted.found.lookups[at].trail)
+  }
+
+  require has_language_of(need, wanted), need.spots.all_distinct(spot => spot)
+  require every spot: Size {
+    need.spots.has(spot) == is_reached(wanted.view.search, wanted.found.lookups, by_folder, spot)
+  }
+
+  claim numbers_need(numbering, places, need, wanted)
+}
