@@ -102,6 +102,15 @@ pub fn gather<E>(
     result.notices == notices.find(art, fallbacks, result.resolved, PictureNames(sides))
   }
 
+  // The work list's counts are true, the best picture comes first, and none that would help is left
+  // out.
+  claim if succeeds {
+    missing = work.missing_combinations(result.resolved, fallbacks.views)
+    places = Places(art, PictureNames(sides))
+    work.is_best_first(result.work, missing, places)
+      and work.is_complete(result.work, missing, places)
+  }
+
   resolved = survey.resolve_all(art, fallbacks, sides)
   digests = Map.of(decks.back_files(resolved).keys(), file => (file, read_digest(file, digest_of)))
   hidden_decks = decks.check_all(resolved, fallbacks.views.size, digests)

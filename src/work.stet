@@ -6,7 +6,7 @@ part proofs/work
 import ./cards { PictureNames }
 import ./fallbacks { Fallbacks, View }
 import ./survey { Resolved }
-import ./tree { Lookup, Tree, top_folder }
+import ./tree { Lookup, Tree, is_in_folder, top_folder }
 
 pub type LinkKind = symbolic | hard | hard_across_folders
 
@@ -31,6 +31,8 @@ type Need {
 }
 
 fn Need.accepts(self, path: Str) -> Bool {
+  claim result == takes(self, path)
+
   if @language is some(language) { top_folder(path) == language } else { true }
 }
 
@@ -102,6 +104,39 @@ spec fn finds_nothing(search: [Size], lookups: [Lookup]) -> Bool {
   }
 }
 
+spec fn is_put_right_by(wanted: Combination, path: Str) -> Bool {
+  comes_first(wanted.view.search, wanted.found.lookups, path)
+    and (not wanted.found.side.has_text or is_in_folder(path, wanted.view.language))
+}
+
+spec fn is_done_by(wanted: Combination, jobs: [Job]) -> Bool {
+  any job in jobs { is_put_right_by(wanted, job.path) }
+}
+
+// How many combinations a picture at this path puts right that none of the earlier jobs does.
+spec fn worth(missing: [Combination], earlier: [Job], path: Str) -> Int {
+  missing.count(wanted => is_put_right_by(wanted, path) and not is_done_by(wanted, earlier))
+}
+
+// Whether each job's count is true, and no other picture would have put more right in its turn.
+pub spec fn is_best_first(list: WorkList, missing: [Combination], places: Places) -> Bool {
+  every at, job in list.jobs {
+    places.allows(job.path)
+      and job.puts_right == worth(missing, list.jobs[..at], job.path)
+      and every path: Text {
+        if places.allows(path) { worth(missing, list.jobs[..at], path) <= job.puts_right }
+      }
+  }
+}
+
+// Whether the list leaves over only what no picture can put right, and says how much that is.
+pub spec fn is_complete(list: WorkList, missing: [Combination], places: Places) -> Bool {
+  list.left_over == missing.count(wanted => not is_done_by(wanted, list.jobs))
+    and every path: Text {
+      if places.allows(path) { worth(missing, list.jobs, path) == 0 }
+    }
+}
+
 pub fn plan(art: Tree, fallbacks: Fallbacks, resolved: [Resolved], places: Places) -> WorkList {
   // The jobs that put the most right come first, and none is pointless.
   claim every at in 1..result.jobs.size {
@@ -109,9 +144,12 @@ pub fn plan(art: Tree, fallbacks: Fallbacks, resolved: [Resolved], places: Place
   }
 
   claim every job in result.jobs { job.puts_right > 0 }
+  claim is_best_first(result, missing_combinations(resolved, fallbacks.views), places)
+  claim is_complete(result, missing_combinations(resolved, fallbacks.views), places)
 
   needs = find_needs(fallbacks, resolved, places)
-  (picks, is_right) = pick_best_first(rate_spots(needs), needs.missing.size)
+  spots = rate_spots(needs)
+  (picks, is_right) = pick_best_first(spots, needs.missing.size)
   spoiled = count_spoiled(needs, is_right, picks)
   jobs = picks.map(pick => Job {
     path: needs.paths[pick.spot],
@@ -121,7 +159,11 @@ pub fn plan(art: Tree, fallbacks: Fallbacks, resolved: [Resolved], places: Place
     spoils: spoiled.get(pick.spot) else 0,
   })
 
-  WorkList { jobs, left_over: is_right.count(right => not right) }
+  list = WorkList { jobs, left_over: is_right.count(right => not right) }
+  spec missing = missing_combinations(resolved, fallbacks.views)
+  proof picks_are_best_first(needs, missing, places, spots, picks, list)
+  proof picks_are_complete(needs, missing, places, spots, picks, is_right, list)
+  list
 }
 
 // Also returns whether the picks put each missing need right.
@@ -323,13 +365,26 @@ fn spots_reached(search: [Size], lookups: [Lookup], spots_by_folder: [List<Size>
 }
 
 fn rate_spots(needs: Needs) -> List<Spot> {
-  claim every spot in result {
-    every need in spot.fixes { need < needs.missing.size }
-  }
+  proved require every need in needs.missing { need.spots.all_distinct(spot => spot) }
+  claim are_rated(result, needs.paths, needs.missing)
 
   var spots = needs.paths.map(path => Spot { path })
   for index, need in needs.missing {
+    invariant are_rated(spots, needs.paths, needs.missing[..index])
+
     for distance, at in need.spots {
+      invariant spots.size == needs.paths.size
+      invariant every other, spot in spots {
+        spot.path == needs.paths[other]
+          and spot.fixes
+            == met_by(needs.missing[..index], other, spot.path)
+              + if need.spots[..distance].any(each => each == other) and takes(need, spot.path) {
+                [index]
+              } else {
+                []
+              }
+      }
+
       edit spot = spots[at]
       if need.accepts(spot.path) {
         spot.fixes.push(index)
@@ -339,7 +394,11 @@ fn rate_spots(needs: Needs) -> List<Spot> {
   }
 
   for need in needs.at_risk {
+    invariant are_rated(spots, needs.paths, needs.missing)
+
     for at in need.spots {
+      invariant are_rated(spots, needs.paths, needs.missing)
+
       if not need.accepts(spots[at].path) { spots[at].risk += 1 }
     }
   }

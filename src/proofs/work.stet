@@ -163,3 +163,147 @@ proof fn one_more_need(
 
   claim numbers_need(numbering, places, need, wanted)
 }
+
+spec fn takes(need: Need, path: Str) -> Bool {
+  if need.language is some(language) { is_in_folder(path, language) } else { true }
+}
+
+spec fn meets(need: Need, spot: Int, path: Str) -> Bool {
+  need.spots.any(each => each == spot) and takes(need, path)
+}
+
+// The positions of the needs that a picture at this spot would put right.
+spec fn met_by(needs: [Need], spot: Int, path: Str) -> [Int] {
+  claim every at in result { 0 <= at < needs.size }
+  claim every at, need in needs { result.has(at) == meets(need, spot, path) }
+
+  last = needs.last() else return []
+  at = needs.size - 1
+  met_by(needs[..at], spot, path) + if meets(last, spot, path) { [at] } else { [] }
+}
+
+spec fn are_rated(spots: [Spot], paths: [Text], needs: [Need]) -> Bool {
+  spots.size == paths.size and every at, spot in spots {
+    spot.path == paths[at] and spot.fixes == met_by(needs, at, spot.path)
+  }
+}
+
+spec fn are_jobs_of(jobs: [Job], spots: [Spot], picks: [Pick]) -> Bool {
+  jobs.size == picks.size and every at, pick in picks {
+    pick.spot < spots.size
+      and jobs[at].path == spots[pick.spot].path
+      and jobs[at].puts_right == pick.fixed.size
+  }
+}
+
+proof fn fixed_is_done(
+  needs: Needs,
+  missing: [Combination],
+  places: Places,
+  spots: [Spot],
+  picks: [Pick],
+  jobs: [Job],
+) {
+  require describes_all(needs, missing, places),
+    are_rated(spots, needs.paths, needs.missing),
+    are_jobs_of(jobs, spots, picks)
+  claim every at, wanted in missing { is_fixed(spots, picks, at) == is_done_by(wanted, jobs) }
+}
+
+proof fn count_met(
+  needs: [Need],
+  missing: [Combination],
+  spots: [Spot],
+  picks: [Pick],
+  jobs: [Job],
+  spot: Int,
+  path: Str,
+) {
+  require needs.size == missing.size
+  require every at, wanted in missing {
+    meets(needs[at], spot, path) == is_put_right_by(wanted, path)
+      and is_fixed(spots, picks, at) == is_done_by(wanted, jobs)
+  }
+
+  claim met_by(needs, spot, path).count(need => not is_fixed(spots, picks, need))
+    == worth(missing, jobs, path)
+
+  if needs.size > 0 {
+    count_met(needs[..needs.size - 1], missing[..needs.size - 1], spots, picks, jobs, spot, path)
+  }
+}
+
+proof fn gain_is_worth(
+  needs: Needs,
+  missing: [Combination],
+  places: Places,
+  spots: [Spot],
+  picks: [Pick],
+  jobs: [Job],
+) {
+  require describes_all(needs, missing, places),
+    are_rated(spots, needs.paths, needs.missing),
+    are_jobs_of(jobs, spots, picks)
+  claim every spot in spots { gain(spots, picks, spot) == worth(missing, jobs, spot.path) }
+  claim every path: Text {
+    if places.allows(path) and not needs.paths.has(path) { worth(missing, jobs, path) == 0 }
+  }
+
+  fixed_is_done(needs, missing, places, spots, picks, jobs)
+  prove every at, spot in spots { gain(spots, picks, spot) == worth(missing, jobs, spot.path) } by {
+    count_met(needs.missing, missing, spots, picks, jobs, at, spot.path)
+  }
+}
+
+proof fn picks_are_best_first(
+  needs: Needs,
+  missing: [Combination],
+  places: Places,
+  spots: [Spot],
+  picks: [Pick],
+  list: WorkList,
+) {
+  require describes_all(needs, missing, places), are_rated(spots, needs.paths, needs.missing)
+  require are_jobs_of(list.jobs, spots, picks), each_is_best(spots, picks)
+  claim is_best_first(list, missing, places)
+
+  prove every at, job in list.jobs {
+    job.puts_right == worth(missing, list.jobs[..at], job.path) and every path: Text {
+      if places.allows(path) { worth(missing, list.jobs[..at], path) <= job.puts_right }
+    }
+  } by {
+    gain_is_worth(needs, missing, places, spots, picks[..at], list.jobs[..at])
+  }
+}
+
+proof fn count_left(is_right: [Bool], missing: [Combination], jobs: [Job]) {
+  require is_right.size == missing.size,
+    every at, wanted in missing { is_right[at] == is_done_by(wanted, jobs) }
+  claim is_right.count(right => not right) == missing.count(wanted => not is_done_by(wanted, jobs))
+
+  if missing.size > 0 {
+    count_left(is_right[..missing.size - 1], missing[..missing.size - 1], jobs)
+  }
+}
+
+proof fn picks_are_complete(
+  needs: Needs,
+  missing: [Combination],
+  places: Places,
+  spots: [Spot],
+  picks: [Pick],
+  is_right: [Bool],
+  list: WorkList,
+) {
+  require describes_all(needs, missing, places), are_rated(spots, needs.paths, needs.missing)
+  require are_jobs_of(list.jobs, spots, picks),
+    every spot in spots { gain(spots, picks, spot) == 0 }
+  require is_right.size == missing.size,
+    marks_fixed(spots, picks, is_right),
+    list.left_over == is_right.count(right => not right)
+  claim is_complete(list, missing, places)
+
+  gain_is_worth(needs, missing, places, spots, picks, list.jobs)
+  fixed_is_done(needs, missing, places, spots, picks, list.jobs)
+  count_left(is_right, missing, list.jobs)
+}
