@@ -102,8 +102,21 @@ const usual_endings = "png jpg jpeg webp avif gif bmp tga tif tiff svg dds ktx k
 pub type PictureNames { endings: Set<Text> }
 
 pub fn PictureNames.new(sides: [Side]) -> PictureNames {
+  // A card's own picture counts as one, whatever it's called and whichever folder it's in.
+  claim every side in sides {
+    every path: Text {
+      if path.ends_with("/" + side.picture) { result.is_picture(path) }
+    }
+  }
+
   var endings = Set.of(usual_endings.words().map(word => ".{word}"))
   for side in sides { endings.add(ending(side.picture)) }
+  prove every side in sides {
+    every path: Text {
+      if path.ends_with("/" + side.picture) { ending(path) == ending(side.picture) }
+    }
+  }
+
   PictureNames { endings }
 }
 

@@ -96,11 +96,15 @@ pub fn Tree.look_up(self, path: Str) -> Lookup {
   // One that takes no link to reach is always found.
   claim if @has_plain_picture(path) { result.target == :picture(path) }
 
+  // Only a link can dangle. Without one, a picture that's absent or empty can be saved at its name.
+  claim if result.dead_end is not none { result.target is :nothing }
+  claim if @is_direct(path) { result.trail.has(path) }
+
   var pending = names_in(path).reversed(), trail = List<Text>()
   var position = Position {}, links_followed = 0
   spec var done = 0
   while pending.pop() is some(name) {
-    invariant if @has_plain_picture(path) {
+    invariant if @is_direct(path) {
       position.height == 0
         and 0 <= done <= path.size
         and (if done == 0 {
@@ -111,18 +115,18 @@ pub fn Tree.look_up(self, path: Str) -> Lookup {
         and pending.reversed() == path.bytes[done..].parts('/')
     }
 
-    invariant if @has_plain_picture(path) {
+    invariant if @is_direct(path) {
       every left in pending { left is not "" | "." | ".." }
     }
 
     spec start = done
     spec done += name.size + 1
-    prove if @has_plain_picture(path) { name.bytes == path.bytes[start..].parts('/')[0] }
-    prove if @has_plain_picture(path) {
+    prove if @is_direct(path) { name.bytes == path.bytes[start..].parts('/')[0] }
+    prove if @is_direct(path) {
       done - 1 <= path.size and name.bytes == path.bytes[start..done - 1]
     }
 
-    prove if @has_plain_picture(path) { name is not "" | "." | ".." }
+    prove if @is_direct(path) { name is not "" | "." | ".." }
     if name is "" | "." { continue }
     if name == ".." {
       position.go_up(@root.size)
@@ -136,18 +140,26 @@ pub fn Tree.look_up(self, path: Str) -> Lookup {
     }
 
     place = join(position.folder, name)
-    prove if @has_plain_picture(path) { place.bytes == path.bytes[..done - 1] }
-    prove if @has_plain_picture(path) and done <= path.size {
+    prove if @is_direct(path) { place.bytes == path.bytes[..done - 1] }
+    prove if @is_direct(path) and done <= path.size {
       path[done - 1] == '/' and not pending.is_empty()
     }
 
-    prove if @has_plain_picture(path) and done <= path.size {
-      place == path[..done - 1] and @nodes.get(place) == :folder
+    prove if @is_direct(path) and done <= path.size {
+      place == path[..done - 1] and @nodes.get(place) is none | some(:folder)
     }
 
-    prove if @has_plain_picture(path) and done > path.size { place == path and pending.is_empty() }
+    prove if @is_direct(path) and done > path.size { place == path and pending.is_empty() }
     node = @nodes.get(place) else {
       sought = heading_for(place, pending)
+      prove if @is_direct(path) and done <= path.size {
+        pending.reversed() == path.bytes[done..].parts('/')
+      }
+
+      prove if @is_direct(path) and done <= path.size { sought == path } by {
+        slashes_rejoin(path.bytes[done..])
+      }
+
       dead_end = if links_followed > 0 { some(sought) } else { none }
       if ends_in_a_file(pending) { trail.push(sought) }
       return Lookup { target: :nothing, trail, dead_end }
@@ -172,6 +184,25 @@ pub fn Tree.look_up(self, path: Str) -> Lookup {
 
   if position.height > 0 { return Lookup { target: :outside, trail } }
   Lookup { target: :folder(position.folder), trail: [] }  // No file can be saved over a folder.
+}
+
+// Whether this is a regular file's real path, or could become one with nothing but new folders.
+spec fn Tree.is_direct(self, path: Str) -> Bool {
+  @nodes.get(path) is none | some(:file(_, _))
+    and (every name in path.split('/') { name is not "" | "." | ".." })
+    and every at, byte in path.bytes {
+      if byte == '/' { @nodes.get(path[..at]) is none | some(:folder) }
+    }
+}
+
+spec fn with_slashes(names: [[u8]]) -> [u8] { names.flat_map(name => ['/'] + name) }
+
+proof fn slashes_rejoin(path: [u8]) {
+  decreases path.size
+  claim with_slashes(path.parts('/')) == ['/'] + path
+
+  end = path.find_or_end('/')
+  if end < path.size { slashes_rejoin(path[end + 1..]) }
 }
 
 // Whether this is the real path of a file that isn't empty.
@@ -210,8 +241,16 @@ fn ends_in_a_file(pending: [Text]) -> Bool {
 
 // The deepest path that a lookup was heading for when it found `absent` missing.
 fn heading_for(absent: Str, pending: [Text]) -> Text {
+  claim if every name in pending { name is not "" | "." | ".." } {
+    result.bytes == absent.bytes + with_slashes(pending.reversed())
+  }
+
   var path: Text = absent
-  for name in reverse pending {
+  for at, name in reverse pending {
+    invariant if every left in pending { left is not "" | "." | ".." } {
+      path.bytes == absent.bytes + with_slashes(pending[at..].reversed())
+    }
+
     if name == ".." { break }
     if name is not "" | "." { path.add("/{name}") }
   }

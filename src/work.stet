@@ -56,6 +56,12 @@ type Pick { spot: Size, fixed: List<Size> }
 pub type Places { names: PictureNames, not_folders: Set<Text> }
 
 pub fn Places.new(art: Tree, names: PictureNames) -> Places {
+  // Only a broken link rules out a folder.
+  claim identical(result.names, names)
+  claim every folder in result.not_folders {
+    any path, node in art.nodes { node is :link(_) and art.look_up(path).dead_end == folder }
+  }
+
   var not_folders = Set<Text>()
   for path, node in art.nodes {
     if node is not :link(_) { continue }
@@ -69,6 +75,11 @@ pub fn Places.new(art: Tree, names: PictureNames) -> Places {
 // A link may dangle at a name that's meant for a folder, which is no place for a picture. Or it may
 // dangle at one that's meant for a picture, and a new folder there would stop the game's search.
 fn Places.allows(self, path: Str) -> Bool {
+  claim result
+    == (@names.is_picture(path) and every folder in @not_folders {
+      not (path.starts_with(folder) and path.get(folder.size) == '/')
+    })
+
   for at, byte in path.bytes {
     if byte == '/' and @not_folders.has(path[..at]) { return false }
   }
