@@ -59,7 +59,6 @@ fn check(name: Str, resolved: [Resolved], view_count: Size, digests: Map<Text, D
 
   var backs = List<Size>()
   for at, back in resolved {
-    invariant every kept in backs { kept < at and resolved[kept].side.hidden_deck == name }
     invariant every done in 0..at {
       if resolved[done].side.hidden_deck == name { backs.has(done) }
     }

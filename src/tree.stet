@@ -102,7 +102,7 @@ pub fn Tree.look_up(self, path: Str) -> Lookup {
 
   var pending = names_in(path).reversed(), trail = List<Text>()
   var position = Position {}, links_followed = 0
-  spec var done = 0
+  spec var done = 0  // For a direct path, how many of its bytes have been followed.
   while pending.pop() is some(name) {
     invariant if @is_direct(path) {
       position.height == 0

@@ -201,11 +201,10 @@ fn pick_best_first(spots: [Spot], need_count: Size) -> (List<Pick>, List<Bool>) 
   }
 
   var picks = List<Pick>(), is_right = List.filled(need_count, false)
+
+  // The count that each spot waits under, which is never less than it's worth now.
   spec var last_count = spots.map(spot => Int(spot.fixes.size))
   for count in reverse 1..most + 1 {
-    invariant every pick in picks { pick.fixed.size >= count }
-    invariant every i in 1..picks.size { picks[i - 1].fixed.size >= picks[i].fixed.size }
-    invariant is_right.size == need_count
     invariant each_is_best(spots, picks) and marks_fixed(spots, picks, is_right)
     invariant last_count.size == spots.size and waiting.size == most + 1
     invariant every at, spot in spots {
@@ -215,11 +214,7 @@ fn pick_best_first(spots: [Spot], need_count: Size) -> (List<Pick>, List<Bool>) 
 
     queue = waiting[count].sorted_by(at => (spots[at].risk, spots[at].distance, spots[at].path[..]))
     for turn, at in queue {
-      invariant every pick in picks { pick.fixed.size >= count }
-      invariant every i in 1..picks.size { picks[i - 1].fixed.size >= picks[i].fixed.size }
-      invariant is_right.size == need_count
       invariant each_is_best(spots, picks) and marks_fixed(spots, picks, is_right)
-      invariant last_count.size == spots.size and waiting.size == most + 1
       invariant every other, spot in spots {
         0 <= gain(spots, picks, spot) <= last_count[other] <= count
           and if last_count[other] == count {
@@ -240,7 +235,6 @@ fn pick_best_first(spots: [Spot], need_count: Size) -> (List<Pick>, List<Bool>) 
 
       spec was_right = is_right
       for done, need in fixed {
-        invariant is_right.size == was_right.size
         invariant every other, right in is_right {
           right == (was_right[other] or fixed[..done].has(other))
         }
@@ -306,7 +300,11 @@ fn find_needs(fallbacks: Fallbacks, resolved: [Resolved], places: Places) -> Nee
     }
   }
 
-  Needs { missing, at_risk, paths: numbering.positions.keys() }
+  needs = Needs { missing, at_risk, paths: numbering.positions.keys() }
+
+  // A spot's number is its path's position in the list.
+  proof keys_are_paths(numbering, places, needs, missing_combinations(resolved, fallbacks.views))
+  needs
 }
 
 // Gives each spot a position, in the order that they're met.
@@ -320,7 +318,6 @@ fn Numbering.spots_by_folder(edit self, lookups: [Lookup], places: Places) -> Li
 
   var by_folder = List<List<Size>>()
   for lookup in lookups {
-    invariant @extends(old self) and if (old self).has_only(places) { @has_only(places) }
     invariant every at, spots in by_folder {
       at < lookups.size and @numbers_trail(places, spots, lookups[at].trail)
     }
@@ -337,7 +334,6 @@ fn Numbering.spots_on(edit self, trail: [Text], places: Places) -> List<Size> {
 
   var spots = List<Size>()
   for at, path in trail {
-    invariant @extends(old self) and if (old self).has_only(places) { @has_only(places) }
     invariant @numbers_trail(places, spots, trail[..at])
 
     if places.allows(path) { spots.push(@positions.get_or_insert(path, @positions.size)) }
@@ -354,14 +350,16 @@ fn spots_reached(search: [Size], lookups: [Lookup], spots_by_folder: [List<Size>
 
   var spots = List<Size>()
   for at, folder in search {
+    // The folders so far had nothing.
     invariant spots.all_distinct(spot => spot) and finds_nothing(search[..at], lookups)
+
+    // So the game would reach each of their spots.
     invariant every spot: Size {
       spots.has(spot) == is_reached(search[..at], lookups, spots_by_folder, spot)
     }
 
     spec had = spots
     for done, spot in spots_by_folder[folder] {
-      invariant spots.all_distinct(each => each)
       invariant every other: Size {
         spots.has(other) == (had.has(other) or spots_by_folder[folder][..done].has(other))
       }
@@ -381,10 +379,10 @@ fn rate_spots(needs: Needs) -> List<Spot> {
 
   var spots = needs.paths.map(path => Spot { path })
   for index, need in needs.missing {
+    // Each spot lists just those of the earlier needs that it meets.
     invariant are_rated(spots, needs.paths, needs.missing[..index])
 
     for distance, at in need.spots {
-      invariant spots.size == needs.paths.size
       invariant every other, spot in spots {
         spot.path == needs.paths[other]
           and spot.fixes
@@ -405,11 +403,7 @@ fn rate_spots(needs: Needs) -> List<Spot> {
   }
 
   for need in needs.at_risk {
-    invariant are_rated(spots, needs.paths, needs.missing)
-
     for at in need.spots {
-      invariant are_rated(spots, needs.paths, needs.missing)
-
       if not need.accepts(spots[at].path) { spots[at].risk += 1 }
     }
   }

@@ -164,6 +164,20 @@ proof fn one_more_need(
   claim numbers_need(numbering, places, need, wanted)
 }
 
+proof fn keys_are_paths(
+  numbering: Numbering,
+  places: Places,
+  needs: Needs,
+  missing: [Combination],
+) {
+  require needs.paths == numbering.positions.keys(), numbering.has_only(places)
+  require numbers_all(numbering, places, needs.missing, missing)
+  claim describes_all(needs, missing, places)
+
+  // Each path is at the position that it was given.
+  prove every at, path in needs.paths { numbering.positions.get(path) == at }
+}
+
 spec fn takes(need: Need, path: Str) -> Bool {
   if need.language is some(language) { is_in_folder(path, language) } else { true }
 }
@@ -276,16 +290,6 @@ proof fn picks_are_best_first(
   }
 }
 
-proof fn count_left(is_right: [Bool], missing: [Combination], jobs: [Job]) {
-  require is_right.size == missing.size,
-    every at, wanted in missing { is_right[at] == is_done_by(wanted, jobs) }
-  claim is_right.count(right => not right) == missing.count(wanted => not is_done_by(wanted, jobs))
-
-  if missing.size > 0 {
-    count_left(is_right[..missing.size - 1], missing[..missing.size - 1], jobs)
-  }
-}
-
 proof fn picks_are_complete(
   needs: Needs,
   missing: [Combination],
@@ -305,5 +309,4 @@ proof fn picks_are_complete(
 
   gain_is_worth(needs, missing, places, spots, picks, list.jobs)
   fixed_is_done(needs, missing, places, spots, picks, list.jobs)
-  count_left(is_right, missing, list.jobs)
 }
