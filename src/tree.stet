@@ -1,6 +1,7 @@
 // The art folder as it was when it was listed, and where each name in it leads.
 //
 // A path here is relative to the art folder. A *real* path has no link, `.` or `..` on the way.
+part proofs/tree
 
 // Linux gives up on a path after following this many links.
 const max_links = 40
@@ -104,29 +105,12 @@ pub fn Tree.look_up(self, path: Str) -> Lookup {
   var position = Position {}, links_followed = 0
   spec var done = 0  // For a direct path, how many of its bytes have been followed.
   while pending.pop() is some(name) {
-    invariant if @is_direct(path) {
-      position.height == 0
-        and 0 <= done <= path.size
-        and (if done == 0 {
-          position.folder == ""
-        } else {
-          done > 1 and path[done - 1] == '/' and position.folder.bytes == path.bytes[..done - 1]
-        })
-        and pending.reversed() == path.bytes[done..].parts('/')
-    }
+    invariant if @is_direct(path) { is_on_course(path, done, position, pending) }
 
-    invariant if @is_direct(path) {
-      every left in pending { left is not "" | "." | ".." }
-    }
-
-    spec start = done
+    // On a direct path, the name is its next one, and `place` is all of it so far.
+    proof next_name(self, path, done, position, pending, name)
     spec done += name.size + 1
-    prove if @is_direct(path) { name.bytes == path.bytes[start..].parts('/')[0] }
-    prove if @is_direct(path) {
-      done - 1 <= path.size and name.bytes == path.bytes[start..done - 1]
-    }
 
-    prove if @is_direct(path) { name is not "" | "." | ".." }
     if name is "" | "." { continue }
     if name == ".." {
       position.go_up(@root.size)
@@ -140,26 +124,8 @@ pub fn Tree.look_up(self, path: Str) -> Lookup {
     }
 
     place = join(position.folder, name)
-    prove if @is_direct(path) { place.bytes == path.bytes[..done - 1] }
-    prove if @is_direct(path) and done <= path.size {
-      path[done - 1] == '/' and not pending.is_empty()
-    }
-
-    prove if @is_direct(path) and done <= path.size {
-      place == path[..done - 1] and @nodes.get(place) is none | some(:folder)
-    }
-
-    prove if @is_direct(path) and done > path.size { place == path and pending.is_empty() }
     node = @nodes.get(place) else {
       sought = heading_for(place, pending)
-      prove if @is_direct(path) and done <= path.size {
-        pending.reversed() == path.bytes[done..].parts('/')
-      }
-
-      prove if @is_direct(path) and done <= path.size { sought == path } by {
-        slashes_rejoin(path.bytes[done..])
-      }
-
       dead_end = if links_followed > 0 { some(sought) } else { none }
       if ends_in_a_file(pending) { trail.push(sought) }
       return Lookup { target: :nothing, trail, dead_end }
@@ -193,16 +159,6 @@ spec fn Tree.is_direct(self, path: Str) -> Bool {
     and every at, byte in path.bytes {
       if byte == '/' { @nodes.get(path[..at]) is none | some(:folder) }
     }
-}
-
-spec fn with_slashes(names: [[u8]]) -> [u8] { names.flat_map(name => ['/'] + name) }
-
-proof fn slashes_rejoin(path: [u8]) {
-  decreases path.size
-  claim with_slashes(path.parts('/')) == ['/'] + path
-
-  end = path.find_or_end('/')
-  if end < path.size { slashes_rejoin(path[end + 1..]) }
 }
 
 // Whether this is the real path of a file that isn't empty.
