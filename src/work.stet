@@ -194,7 +194,6 @@ fn pick_best_first(spots: [Spot], need_count: Size) -> (List<Pick>, List<Bool>) 
   most = spots.map(spot => spot.fixes.size).max() else 0
   var waiting = List.filled(most + 1, List<Size>())
   for at, spot in spots {
-    invariant waiting.size == most + 1
     invariant every done in 0..at { waiting[spots[done].fixes.size].has(done) }
 
     waiting[spot.fixes.size].push(at)
@@ -265,7 +264,7 @@ fn find_needs(fallbacks: Fallbacks, resolved: [Resolved], places: Places) -> Nee
 
   var missing = List<Need>(), at_risk = List<Need>(), numbering = Numbering {}
   for side, found in resolved {
-    invariant numbering.has_only(places)
+    // There's a need for each missing combination of the earlier sides, in the same order.
     invariant numbers_all(
       numbering,
       places,

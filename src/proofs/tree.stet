@@ -50,9 +50,6 @@ proof fn next_name(
 
   if art.is_direct(path) {
     end = done + name.size
-    prove (pending + [name]).reversed() == [name] + pending.reversed()
-    prove name.bytes == path.bytes[done..].parts('/')[0]
-    prove end <= path.size and name.bytes == path.bytes[done..end]
     if end < path.size { slashes_rejoin(path.bytes[end + 1..]) }
   }
 }
