@@ -14,6 +14,9 @@ a card wrongly.
   passes in neither.
 - **Is a plain copy of another language's picture that language's?** Taken as no, since two
   languages can have the same words. A separate file in de/ counts as German.
+- **What's unused, while a combination's search stops at a link out of the art folder?** Taken as
+  nothing, and the report says that it can't tell. That link may dangle or lead back in, so the game
+  could be showing any picture.
 - **How do editions relate to expansions?** An edition is a list of expansion folders. It has the
   cards of those expansions, and looks for every card's pictures in all of them, in order.
 
@@ -31,13 +34,12 @@ a card wrongly.
 - A folder, pipe or device with a picture's name stops the search, and the combination is missing.
 - So does a link that leaves the art folder, since what's out there isn't surveyed. An absolute link
   stays inside only if it spells the art folder's real path.
+- A file that's directly in the art folder belongs to no language, whatever it's called.
 - Names match exactly, capitals included. A picture's name may have subfolders, but no `..`.
 - A placeholder is a picture of 0 bytes. Nothing checks that other pictures can be decoded.
 - Only a file with a usual picture's extension, or one from the card list, can be called unused or
   a placeholder.
 - A picture that the game shows in the wrong language still counts as used.
-- No picture is called unused while a combination's search stops at a link out of the art folder.
-  That link may dangle or lead back in, so the game could be showing any of them.
 - A deck's backs are compared within one language, edition and screen, and may differ between them.
 - A symbolic link is "into another language" if it's in a language's or a shared folder, and ends in
   another top folder that isn't shared. Notices alone don't fail a survey.
@@ -48,6 +50,7 @@ a card wrongly.
   such a picture could put right waits until the link is mended.
 - Between equal counts, the picture that spoils the fewest combinations comes first, then the one
   that's earliest in the fallback orders, and then the first by name.
+- A job warns if it replaces a symbolic link, or a file with another name in the art folder.
 - A job warns if another language's text would fall back to it. The next survey lists the remedy.
 - Backs that differ fail their deck but aren't on the work list, since no picture is missing.
 - If any folder can't be listed, or a hidden deck's back can't be read or is seen to change, the

@@ -52,24 +52,29 @@ language. That's `"priority": ["language", "edition", "screen"]`, which you can 
 NOTES.md has the finer rules.
 
 ## How sure it is
-Proved, for any listing of the art folder:
-- A side with text passes only with a file whose every name, hard links included, is in its own
-  language's folder.
-- Each side has exactly one outcome, a picture or "missing", in each language, edition and screen
-  that has the card. That comes from the first folder in the search where its name leads to
-  something, and a picture is always a regular file that isn't empty.
-- A hidden deck passes exactly when, in each of those, its cards all have backs with one SHA-256.
-- The survey passes exactly when nothing is missing and no deck fails.
-- The work list is in order of its counts, and none is 0.
+The proofs start from the cards and the fallback order as they were read, and from the listing of
+the art folder. They end at the findings that get printed, and the exit code. Most are claims of
+`gather` in src/findings.stet.
+
+| Proved, for any such input | Where the proof stops, and tests take over |
+|-|-|
+| Each side of each card has exactly one outcome, a picture or "missing", in each language, edition and screen that has the card. It comes from the first folder in the search where the name leads to something. A picture is always a regular file that isn't empty, and one that takes no link to reach is always found. | Putting the search in order, joining a folder and a picture's name, and where a symbolic link leads. |
+| A side with text passes with that picture exactly when all of the file's names in the art folder, hard links included, are in its own language's folder. A side without text always does. | Which file a symbolic link leads to. |
+| A hidden deck passes exactly when, in each of those settings, its cards all have backs with one digest. Each digest was asked for by that back's own file. | Reading the file and taking its SHA-256. |
+| The survey passes exactly when nothing is missing and no deck fails. Once a survey has begun, the program exits with 0 only if it passes, and with 1 only if it doesn't. | Choosing between 2 and 3 when something goes wrong. |
+| A file that a combination stops at is never called unused, even if it's in the wrong language. Nothing is, while a search stops at a link out of the art folder. | That the links on the way to that file are all found, so that they aren't called unused either. |
+| Every empty picture is noticed. So is every symbolic link that breaks, leaves the art folder, or leads from inside one language's folder to something inside another's. | Where those links lead, the notices of hard links, of links in shared folders and of links such as de -> en, and which other names than the cards' own are pictures. |
+| Each count on the work list is the number of missing combinations that would reach that picture first and could use it, less those of the lines above. None is 0, and no other picture that may be asked for would do better in its turn. What's left over is just what no such picture can put right. | Where a new file would be reached through a link, which folders a broken link rules out, the order of equal counts, the cards that a job names, and its warnings. |
 
 The compiler checks that the program only reads files. At run time it can read only the three paths
-that it's given.
+that it's given, and it checks that a back is still the file that was listed as it hashes it.
+Nothing is proved about panics, time or memory.
 
-Only tested: reading the inputs, listing the folder, following its symbolic links, telling a path's
-top folder, putting the search in order, that a language's own picture is never refused, hashing the
-backs, the notices, the work list's counts, and all that's printed.
-test/against_kernel.py builds random folders and compares the program with a model that leaves the
-links to Linux. It also supplies each picture to check the counts, and deletes the unused ones.
+Reading the inputs, listing the folder and all that's printed are only tested.
+test/against_kernel.py builds random games on the real disk, each with its own languages, editions,
+screens, decks and links. It compares each section of the report, and both sheets, with a model that
+leaves the links to Linux. It also supplies each picture to check the counts, and deletes the unused
+ones to see that the game opens the same files.
 
 With 5,000 two-sided cards in 192 settings, or 1.9 million combinations, a survey takes about 1.5 s
 and 0.6 GB. If every picture is missing, it takes 6 s and 1.8 GB.
