@@ -81,6 +81,19 @@ test "backs that differ only in their last byte fail the survey" with scenarios 
   })
 }
 
+test "a space that nobody can see doesn't take a card out of its deck" with scenarios {
+  with_game(() => {
+    write_file(
+      "cards.csv",
+      heading + "A,seas,storm.png,a.png,,events\nB,seas,storm.png,b.png,,events\u{a0}",
+    )
+    write_file("art/common/base/1x/a.png", "one back")
+    write_file("art/common/base/1x/b.png", "another")
+    expect run_command(command)
+      == refusal("cards.csv: card B: type its hidden deck exactly as card A does, \"events\"")
+  })
+}
+
 test "input that can't be read or understood is named" with scenarios {
   with_game(() => {
     expect run_command("x order.json art") == refusal("x: no such file or folder")
