@@ -1,3 +1,4 @@
+import unicode
 import ./sketch { heading, sides_of, small_game }
 
 fn mistake_in(rows: Str) -> Text {
@@ -44,6 +45,55 @@ test "a mistake is refused, and named" {
   expect mistake_in("A,sea,a,,,") == "card A: no edition has the expansion sea"
   expect mistake_in("A,,a,,,events") == "card A: it's in a hidden deck, but has no back"
   expect mistake_in("A,,a,,back,") == "card A: its text is on the back, but it has no back"
+}
+
+// The ways that a name changes as it's typed again or pasted, while it still reads the same.
+type Slip =
+  | capitals
+  | split_accents
+  | leading(Blank)
+  | trailing(Blank)
+  | between(Blank)
+  | hard_spaces
+
+table Blank   | text: Str {
+  space       | " "
+  no_break    | "\u{a0}"
+  wide        | "\u{3000}"
+  line_break  | "\n"
+  zero_width  | "\u{200b}"
+  soft_hyphen | "\u{ad}"
+  direction   | "\u{200e}"
+  byte_order  | "\u{feff}"
+}
+
+fn Slip.apply(self, name: Str) -> Text {
+  match self {
+    :capitals => unicode.upper(name)
+    :split_accents => unicode.nfd(name)
+    :leading(blank) => blank.text + name
+    :trailing(blank) => name + blank.text
+    :between(blank) => name.replace(" ", blank.text + " ")
+    :hard_spaces => name.replace(" ", "\u{a0}")
+  }
+}
+
+test "names that read the same never make two hidden decks" (slips: List<Slip>) {
+  name = each("sea events", "événements", "große Fahrt", "海 1")
+  var retyped: Text = name
+  for slip in slips { retyped = slip.apply(retyped) }
+  rows = "A,,a,b,,{name}\nB,,a,b,,loot\nC,,a,b,,\"{retyped}\""
+  if retyped.trim_chars(" ") == name {
+    expect sides_of(rows).filter_map(side => side.hidden_deck) == [name, "loot", name]
+  } else {
+    expect mistake_in(rows) == "card C: type its hidden deck exactly as card A does, \"{name}\""
+  }
+}
+
+test "names that read differently are different hidden decks" {
+  (first, second) = each(("age 1", "age 2"), ("1 11", "11 1"), ("schon", "schön"), ("海", "空"))
+  expect sides_of("A,,a,b,,{first}\nB,,a,b,,{second}").filter_map(side => side.hidden_deck)
+    == [first, second]
 }
 
 test "a picture's name can't choose another folder" {
