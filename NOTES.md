@@ -40,6 +40,8 @@ a card wrongly.
 - Only a file with a usual picture's extension, or one from the card list, can be called unused or
   a placeholder.
 - A picture that the game shows in the wrong language still counts as used.
+- A card list is refused if two decks' names differ only in capitals, spacing, invisible marks or
+  how an accent is encoded.
 - A deck's backs are compared within one language, edition and screen, and may differ between them.
 - A symbolic link is "into another language" if it's in a language's or a shared folder, and ends in
   another top folder that isn't shared. Notices alone don't fail a survey.

@@ -1,5 +1,6 @@
 // The card list.
 import csv
+import unicode
 import ./fallbacks { Fallbacks, Mistake, View, is_plain_name }
 
 pub type Facing = face | back
@@ -50,7 +51,26 @@ pub fn parse(source: Str, fallbacks: Fallbacks) -> List<Side> {
     sides.append(row.sides(fallbacks))
   }
 
+  validate_deck_names(rows)
   sides
+}
+
+// A deck that's typed in two ways would be checked in two halves, and each could pass alone.
+fn validate_deck_names(rows: [Row]) {
+  for _, deck in rows.group_by(row => as_read(row.hidden_deck)) {
+    first = deck[0]
+    if deck.first_where(row => row.hidden_deck != first.hidden_deck) is some(odd) {
+      fail odd.mistake(
+        "type its hidden deck exactly as card {first.card} does, \"{first.hidden_deck}\""
+      )
+    }
+  }
+}
+
+// A name without what a reader would overlook: capitals, spacing and invisible marks.
+fn as_read(name: Str) -> Text {
+  visible = unicode.split_where(name, unicode.is_default_ignorable).join("")
+  unicode.name_key(unicode.words(visible).join(" "))
 }
 
 fn Row.sides(self, fallbacks: Fallbacks) -> List<Side> {

@@ -1,4 +1,3 @@
-import unicode
 import ./sketch { heading, sides_of, small_game }
 
 fn mistake_in(rows: Str) -> Text {
