@@ -110,6 +110,13 @@ test "a spreadsheet's export is read, with its extra columns" {
   expect parse(source, small_game()) == [Side { card: "A, B", facing: :face, picture: "a" }]
 }
 
+test "a spreadsheet's blank row is passed over, but not a card that has lost its name" {
+  blank = each("", ",,,,,")
+  expect sides_of("A,,a,,,\n{blank}\nB,,b,,,\n{blank}\n") == sides_of("A,,a,,,\nB,,b,,,")
+  expect mistake_in(blank) == "there are no cards"
+  expect mistake_in("A,,a,,,\n,,,,,events") == "a card has no name"
+}
+
 test "a picture is named like a usual one, or like one in the card list" {
   names = PictureNames(sides_of("A,,a.tex,plain,,"))
   expect names.is_picture(each("en/b.PNG", "en/b.tex", "en/plain"))
