@@ -27,7 +27,8 @@ wrong or unreadable, and 3 if output was lost.
 ## What it reads
 **The art folder** holds `LANGUAGE/EXPANSION/RESOLUTION/PICTURE`, as in `de/seas/2x/storm.svg`.
 
-**The card list** is CSV with these columns. Any others are ignored.
+**The card list** is CSV with these columns. Any others are ignored, and so are blank rows. No two
+columns may have the same heading.
 
 | Column | Holds |
 |-|-|

@@ -37,7 +37,12 @@ table TextMark | on_face: Bool | on_back: Bool {
 }
 
 pub fn parse(source: Str, fallbacks: Fallbacks) -> List<Side> {
-  rows = csv.decode<Row>(source, ',', csv.RecordOptions { trim_cells: true }) catch e {
+  rows = csv.decode_with<Row>(
+    source,
+    csv.Options { max_row_bytes: source.size },
+    skip_empty_rows: true,
+    records: csv.RecordOptions { trim_cells: true },
+  ) catch e {
     fail Mistake { message: "{e}" }
   }
 

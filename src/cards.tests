@@ -72,7 +72,10 @@ fn Slip.apply(self, name: Str) -> Text {
     :split_accents => unicode.nfd(name)
     :leading(blank) => blank.text + name
     :trailing(blank) => name + blank.text
-    :between(blank) => name.replace(" ", blank.text + " ")
+    :between(blank) => {
+      (first, some(rest)) = name.cut(' ') else return name
+      "{first}{blank.text} {rest}"
+    }
     :hard_spaces => name.replace(" ", "\u{a0}")
   }
 }
@@ -115,6 +118,10 @@ test "a spreadsheet's blank row is passed over, but not a card that has lost its
   expect sides_of("A,,a,,,\n{blank}\nB,,b,,,\n{blank}\n") == sides_of("A,,a,,,\nB,,b,,,")
   expect mistake_in(blank) == "there are no cards"
   expect mistake_in("A,,a,,,\n,,,,,events") == "a card has no name"
+}
+
+test "a row may be of any length" {
+  expect sides_of("A,,a,b,,sea{" ".repeat(1 << 20)}events").size == 2
 }
 
 test "a picture is named like a usual one, or like one in the card list" {
