@@ -65,6 +65,22 @@ test "a picture isn't asked for inside a name that the game tries first" {
   expect not Places(tree_of(lines), PictureNames([])).allows("de/base/1x/a.png/a.png")
 }
 
+test "a broken link that the game never tries keeps no picture off the list" {
+  link = each(
+    "attic/old.png -> ../de",
+    "en/base/1x/old.png -> ../../../de",
+    "en/base/2x/a.png -> ../../../de",  // Every search stops before this.
+  )
+  expect work_for("A,,a.png,,yes,", ["en/base/1x/a.png", link]) == ["2 de/base/1x/a.png"]
+}
+
+test "a picture isn't asked for if its new folder would hide another card's picture" {
+  // With en/base/1x/sea/b.png, the game would find a folder for A, which passes today.
+  expect work_for("A,,sea,,,\nB,,sea/b.png,,,", ["common/base/1x/sea"])
+    == ["4 common/base/2x/sea/b.png"]
+  expect work_for("A,,sea,,,\nB,,sea/b.png,,,", ["common/base/2x/sea"]) == ["4 left over"]
+}
+
 test "a picture may be asked for in the folder that a broken folder link is waiting for" {
   expect work_for("A,,a.png,,,", ["en/base -> ../store", "de/base -> ../store", "common empty"])
     == ["4 store/1x/a.png"]
