@@ -5,6 +5,7 @@ An argument sets the number of games.
 """
 import contextlib
 import csv
+import itertools
 import os
 import random
 import re
@@ -68,14 +69,17 @@ def check_work(game, results, jobs):
     wanted = model.combinations(game)
     missing = set(results) - passing(results)
     reached = {real(path) for _, paths in wanted.values() for path in paths}
-    links = [path for path in model.entries() if os.path.islink("art/" + path) and model.is_picture(game, path)]
-    broken = [path for path in links if not os.path.exists("art/" + path)]
+    passed_over = {
+        path
+        for key, (_, paths) in wanted.items()
+        for path in itertools.takewhile(lambda path: path != results[key][1], paths)
+    }
     fixes = {}
     for place in {*game.places, *reached, *model.entries()} if missing else []:
         if model.is_picture(game, place) and not place.startswith("..") and can_save(place):
             with supplied([place]):
-                if any(os.path.isdir("art/" + path) for path in broken):
-                    continue  # The game would no longer fall back past that link.
+                if any(os.path.isdir("art/" + path) for path in passed_over):
+                    continue  # The game would no longer fall back past that name.
                 after = model.resolve({key: wanted[key] for key in missing})
             fixes[place] = {key for key in missing if after[key][2] == place}
 

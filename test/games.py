@@ -18,7 +18,7 @@ class Game:
         languages = some_of(rng, ["en", "de", "de-AT", "fr"], most=3)
         expansions = some_of(rng, ["base", "seas", "skies"])
         resolutions = some_of(rng, ["1x", "2x", "2x.hd"], most=2)
-        pictures = some_of(rng, ["a.png", "B.PNG", "backs/a.png", "backs/old/c.tex", "plain"], most=3)
+        pictures = some_of(rng, ["a.png", "B.PNG", "backs/a.png", "backs/old/c.tex", "plain", "backs"], most=3)
 
         self.shared = some_of(rng, ["common", "icons"], least=0)
         self.languages = {}
