@@ -47,9 +47,9 @@ a card wrongly.
   another top folder that isn't shared. Notices alone don't fail a survey.
 - A work list count is what that picture puts right by itself, less what the lines above it do. It
   leaves out the other names of a hard link that it replaces.
-- No picture is asked for in place of a folder or a link to one. Nor is one whose new folder is
-  where a broken link for a picture leads, since the game would then stop at that link. What only
-  such a picture could put right waits until the link is mended.
+- No picture is asked for in place of a folder or a link to one. Nor is one whose new folder would
+  stop a search that falls back today, as when a card's broken link leads there. What only such a
+  picture could put right is left over until that's mended.
 - Between equal counts, the picture that spoils the fewest combinations comes first, then the one
   that's earliest in the fallback orders, and then the first by name.
 - A job warns if it replaces a symbolic link, or a file with another name in the art folder.

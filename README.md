@@ -65,7 +65,7 @@ the art folder. They end at the findings that get printed, and the exit code. Mo
 | The survey passes exactly when nothing is missing and no deck fails. Once a survey has begun, the program exits with 0 only if it passes, and with 1 only if it doesn't. | Choosing between 2 and 3 when something goes wrong. |
 | A file that a combination stops at is never called unused, even if it's in the wrong language. Nothing is, while a search stops at a link out of the art folder. | That the links on the way to that file are all found, so that they aren't called unused either. |
 | Every empty picture is noticed. So is every symbolic link that breaks, leaves the art folder, or leads from inside one language's folder to something inside another's. | Where those links lead, the notices of hard links, of links in shared folders and of links such as de -> en, and which other names than the cards' own are pictures. |
-| Each count on the work list is the number of missing combinations that would reach that picture first and could use it, less those of the lines above. None is 0, and no other picture that may be asked for would do better in its turn. What's left over is just what no such picture can put right. | Where a new file would be reached through a link, which folders a broken link rules out, the order of equal counts, the cards that a job names, and its warnings. |
+| Each count on the work list is the number of missing combinations that would reach that picture first and could use it, less those of the lines above. None is 0, and no other picture that may be asked for would do better in its turn. What's left over is just what no such picture can put right. | Where a new file would be reached through a link, which new folders would stop a search, the order of equal counts, the cards that a job names, and its warnings. |
 
 The compiler checks that the program only reads files. At run time it can read only the three paths
 that it's given, and it checks that a back is still the file that was listed as it hashes it.
@@ -77,5 +77,6 @@ screens, decks and links. It compares each section of the report, and both sheet
 leaves the links to Linux. It also supplies each picture to check the counts, and deletes the unused
 ones to see that the game opens the same files.
 
-With 5,000 two-sided cards in 192 settings, or 1.9 million combinations, a survey takes about 1.5 s
-and 0.6 GB. If every picture is missing, it takes 6 s and 1.8 GB.
+With 5,000 two-sided cards in 192 settings, or 1.9 million combinations, a survey takes about 2 s
+and 0.75 GB. If every picture is missing, it takes 5 s and 1.9 GB. That's with 208 folders to search,
+and memory grows with the cards times the folders.

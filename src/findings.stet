@@ -106,7 +106,7 @@ pub fn gather<E>(
   // out.
   claim if succeeds {
     missing = work.missing_combinations(result.resolved, fallbacks.views)
-    places = Places(art, PictureNames(sides))
+    places = Places(result.resolved, fallbacks.views, PictureNames(sides))
     work.is_best_first(result.work, missing, places)
       and work.is_complete(result.work, missing, places)
   }
@@ -116,7 +116,7 @@ pub fn gather<E>(
   hidden_decks = decks.check_all(resolved, fallbacks.views.size, digests)
   names = PictureNames(sides)
   noticed = notices.find(art, fallbacks, resolved, names)
-  work_list = work.plan(art, fallbacks, resolved, Places(art, names))
+  work_list = work.plan(art, fallbacks, resolved, Places(resolved, fallbacks.views, names))
   Findings { fallbacks, resolved, digests, decks: hidden_decks, notices: noticed, work: work_list }
 }
 

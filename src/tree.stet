@@ -50,7 +50,7 @@ pub data Lookup {
   // The real paths at which a newly saved file would become the target: the name itself, and then
   // each place that its links lead to.
   trail: List<Text>,
-  dead_end: Text? = none,  // the absent path that a link led to, if one did
+  dead_end: Text? = none,  // the absent path that the name led to, if it led to one
 }
 
 // The language's folder or other top folder that a path is in. It's none for a name that's directly
@@ -97,7 +97,7 @@ pub fn Tree.look_up(self, path: Str) -> Lookup {
   // One that takes no link to reach is always found.
   claim if @has_plain_picture(path) { result.target == :picture(path) }
 
-  // Only a link can dangle. Without one, a picture that's absent or empty can be saved at its name.
+  // Without a link, a picture that's absent or empty can be saved at its name.
   claim if result.dead_end is not none { result.target is :nothing }
   claim if @is_direct(path) { result.trail.has(path) }
 
@@ -126,9 +126,8 @@ pub fn Tree.look_up(self, path: Str) -> Lookup {
     place = join(position.folder, name)
     node = @nodes.get(place) else {
       sought = heading_for(place, pending)
-      dead_end = if links_followed > 0 { some(sought) } else { none }
       if ends_in_a_file(pending) { trail.push(sought) }
-      return Lookup { target: :nothing, trail, dead_end }
+      return Lookup { target: :nothing, trail, dead_end: sought }
     }
 
     if pending.is_empty() { trail.push(place) }

@@ -55,25 +55,66 @@ type Pick { spot: Size, fixed: List<Size> }
 // The paths at which a picture may be asked for.
 pub type Places { names: PictureNames, not_folders: Set<Text> }
 
-pub fn Places.new(art: Tree, names: PictureNames) -> Places {
-  // Only a broken link rules out a folder.
+pub fn Places.new(resolved: [Resolved], views: [View], names: PictureNames) -> Places {
+  // A folder is ruled out exactly if some combination looks for a picture there, and falls back.
   claim identical(result.names, names)
-  claim every folder in result.not_folders {
-    any path, node in art.nodes { node is :link(_) and art.look_up(path).dead_end == folder }
+  claim every path: Text {
+    result.not_folders.has(path) == any found in resolved {
+      any folder, lookup in found.lookups {
+        falls_back_past(found, views, folder) and lookup.dead_end == path
+      }
+    }
   }
 
   var not_folders = Set<Text>()
-  for path, node in art.nodes {
-    if node is not :link(_) { continue }
-    end = art.look_up(path).dead_end else continue
-    if names.is_picture(path) or names.is_picture(end) { not_folders.add(end) }
+  for found in resolved {
+    is_passed = passed_folders(found, views)
+    for folder, lookup in found.lookups {
+      if is_passed[folder] and lookup.dead_end is some(end) { not_folders.add(end) }
+    }
   }
 
   Places { names, not_folders }
 }
 
-// A link may dangle at a name that's meant for a folder, which is no place for a picture. Or it may
-// dangle at one that's meant for a picture, and a new folder there would stop the game's search.
+// Whether one of a side's combinations gets as far as this folder, and finds nothing there.
+spec fn falls_back_past(found: Resolved, views: [View], folder: Int) -> Bool {
+  any at, view in views {
+    found.outcomes.get(at) is some(some(_)) and any step, tried in view.search {
+      tried == folder and finds_nothing(view.search[..step + 1], found.lookups)
+    }
+  }
+}
+
+fn passed_folders(found: Resolved, views: [View]) -> List<Bool> {
+  claim result.size == found.lookups.size
+  claim every folder, passed in result { passed == falls_back_past(found, views, folder) }
+
+  var is_passed = List.filled(found.lookups.size, false)
+  for at, view in views {
+    invariant every folder, passed in is_passed {
+      passed == falls_back_past(found, views[..at], folder)
+    }
+
+    if found.outcomes[at] is none { continue }
+    for step, folder in view.search {
+      invariant finds_nothing(view.search[..step], found.lookups)
+      invariant every other, passed in is_passed {
+        passed
+          == (falls_back_past(found, views[..at], other)
+            or any tried in view.search[..step] { tried == other })
+      }
+
+      if found.lookups[folder].target is not :nothing { break }
+      is_passed[folder] = true
+    }
+  }
+
+  is_passed
+}
+
+// A link may dangle at a name that's meant for a folder, which is no place for a picture. And a new
+// folder where the game looks for a picture would stop its search.
 fn Places.allows(self, path: Str) -> Bool {
   claim result
     == (@names.is_picture(path) and every folder in @not_folders {

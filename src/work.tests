@@ -3,8 +3,8 @@ import ./sketch { sides_of, small_game, small_order, tree_of }
 fn work_for(rows: Str, lines: [Str], order: Fallbacks = small_game()) -> List<Text> {
   sides = sides_of(rows)
   art = tree_of(lines)
-  places = Places(art, PictureNames(sides))
-  list = plan(art, order, survey.resolve_all(art, order, sides), places)
+  resolved = survey.resolve_all(art, order, sides)
+  list = plan(art, order, resolved, Places(resolved, order.views, PictureNames(sides)))
   var summary = list.jobs.map(job => {
     "{job.puts_right} {job.path}" + if job.spoils > 0 { " spoils {job.spoils}" } else { "" }
   })
@@ -62,7 +62,8 @@ test "a picture isn't asked for if its new folder would stop the search at a bro
 test "a picture isn't asked for inside a name that the game tries first" {
   lines: List<Str> = ["de/base/2x -> 1x/a.png", "de/base/1x/b.png"]
   expect work_for("A,,a.png,,yes,", lines) == ["2 de/base/1x/a.png", "2 en/base/1x/a.png"]
-  expect not Places(tree_of(lines), PictureNames([])).allows("de/base/1x/a.png/a.png")
+  resolved = survey.resolve_all(tree_of(lines), small_game(), sides_of("A,,a.png,,yes,"))
+  expect not Places(resolved, small_game().views, PictureNames([])).allows("de/base/1x/a.png/a.png")
 }
 
 test "a broken link that the game never tries keeps no picture off the list" {
