@@ -35,6 +35,28 @@ test "a link into another language is noticed, even if no card minds" {
     ]
 }
 
+test "a link into another language is noticed behind a linked folder" {
+  expect notices_of([
+    "en/base/1x/b.png",
+    "de -> de-v2",
+    "de-v2/base/1x/b.png -> ../../../en/base/1x/b.png",
+  ]).crossing_links
+    == [
+      Link { path: "de", to: "de-v2" },
+      Link { path: "de-v2/base/1x/b.png", to: "en/base/1x/b.png" },
+    ]
+}
+
+test "a name that's directly in the art folder is in no language" {
+  expect notices_of([
+    "logo.png",
+    "en/a.png",
+    "de/logo.png -> ../logo.png",
+    "de/top -> ..",
+    "preview.png -> en/a.png",
+  ]).crossing_links == []
+}
+
 test "a hard link into another language is noticed" {
   expect notices_of(["en/a.png", "en/b.png", "de/a.png = en/a.png"]).crossing_hard_links
     == [["en/a.png", "de/a.png"]]
