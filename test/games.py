@@ -74,6 +74,7 @@ def build_art(rng, places):
         "link": 4,
         "folder link": 1,
         "link to a folder": 0.5,
+        "link to a blob": 0.5,
         "hard link": 1,
         "outside": 0.1,
         "link by mount": 0.1,
@@ -90,6 +91,12 @@ def build_art(rng, places):
     if rng.random() < 0.3:
         for place in places:
             add_entry(rng, "file", [place], files)
+
+    # A top folder may be a link to its latest version.
+    top = rng.choice(places).split("/")[0]
+    if rng.random() < 0.15 and os.path.isdir("art/" + top):
+        os.rename("art/" + top, f"art/{top}-v2")
+        os.symlink(top + "-v2", "art/" + top)
 
 
 def add_entry(rng, kind, places, files):
@@ -115,6 +122,12 @@ def add_entry(rng, kind, places, files):
         files.append(path)
     elif kind == "hard link" and files:
         os.link(rng.choice(files), path)
+    elif kind == "link to a blob":
+        blob = rng.choice(["art", folder]) + f"/blob-{len(files)}" + rng.choice(["", ".png"])
+        with open(blob, "w") as file:
+            file.write(rng.choice(["", "x"]))
+        files.append(blob)
+        os.symlink(os.path.abspath(blob), path)
     elif kind == "pipe":
         os.mkfifo(path)
     elif kind == "folder":

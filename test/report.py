@@ -82,6 +82,8 @@ def check_decks(game, results, lines):
 
 def expected_notices(game):
     crossing, broken, outside, placeholders = [], [], [], []
+    folders = [entry.name for entry in os.scandir("art") if entry.is_dir(follow_symlinks=False)]
+    tops = [*folders, *game.languages, *game.shared]
     for path in model.entries():
         if os.path.islink("art/" + path):
             held = f"{path} -> {os.readlink('art/' + path)}"
@@ -90,7 +92,7 @@ def expected_notices(game):
                 outside.append(held)
             elif not os.path.exists("art/" + path):
                 broken.append(held)
-            elif start in [*game.languages, *game.shared] and end not in [start, *game.shared]:
+            elif start in tops and end in folders and end not in [start, *game.shared]:
                 crossing.append(f"{path} -> {real(path)}")
         elif os.path.isfile("art/" + path) and os.path.getsize("art/" + path) == 0 and model.is_picture(game, path):
             placeholders.append(path)
@@ -104,6 +106,15 @@ def expected_notices(game):
         "Links out of the art folder": outside,
         "Empty placeholders": placeholders,
     }
+
+
+def check_no_quiet_crossing(game, results, lines):
+    """If links take a search into another language, one that ends on its way there is listed."""
+    ends = [line.split(" -> ")[1] for line in lines if " -> " in line]
+    for _, path, _ in results.values():
+        language, _, below = real(path).partition("/")
+        if below and language in game.languages and not path.startswith(language + "/"):
+            assert any((real(path) + "/").startswith(end + "/") for end in ends), path
 
 
 def with_names_sorted(line):
@@ -157,6 +168,7 @@ def check(game, results, jobs, report):
     check_work(jobs, found.pop("Work list, by how many combinations each picture puts right", []))
     check_missing(game, results, found.pop("Missing combinations", []))
     check_decks(game, results, found.pop("Hidden decks", []))
+    check_no_quiet_crossing(game, results, found.get("Links into another language", []))
     for title, expected in expected_notices(game).items():
         assert sorted(map(with_names_sorted, found.pop(title, []))) == sorted(expected), title
     check_unused(game, results, found.pop("Unused pictures", []))
