@@ -43,8 +43,8 @@ a card wrongly.
 - A card list is refused if two decks' names differ only in capitals, spacing, invisible marks or
   how an accent is encoded.
 - A deck's backs are compared within one language, edition and screen, and may differ between them.
-- A symbolic link is "into another language" if it's in a language's or a shared folder, and ends in
-  another top folder that isn't shared. Notices alone don't fail a survey.
+- A symbolic link is "into another language" if it's in any top folder, or stands for a language's
+  or a shared one, and ends in another that isn't shared. Notices alone don't fail a survey.
 - A work list count is what that picture puts right by itself, less what the lines above it do. It
   leaves out the other names of a hard link that it replaces.
 - No picture is asked for in place of a folder or a link to one. Nor is one whose new folder would

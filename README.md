@@ -64,7 +64,7 @@ the art folder. They end at the findings that get printed, and the exit code. Mo
 | A hidden deck passes exactly when, in each of those settings, its cards all have backs with one digest. Each digest was asked for by that back's own file. | Reading the file and taking its SHA-256. |
 | The survey passes exactly when nothing is missing and no deck fails. Once a survey has begun, the program exits with 0 only if it passes, and with 1 only if it doesn't. | Choosing between 2 and 3 when something goes wrong. |
 | A file that a combination stops at is never called unused, even if it's in the wrong language. Nothing is, while a search stops at a link out of the art folder. | That the links on the way to that file are all found, so that they aren't called unused either. |
-| Every empty picture is noticed. So is every symbolic link that breaks, leaves the art folder, or leads from inside one language's folder to something inside another's. | Where those links lead, the notices of hard links, of links in shared folders and of links such as de -> en, and which other names than the cards' own are pictures. |
+| Every empty picture is noticed. So is every symbolic link that breaks, leaves the art folder, or leads from inside one top folder to something inside another that isn't shared. | Where those links lead, the notices of hard links and of links such as de -> en, and which other names than the cards' own are pictures. |
 | Each count on the work list is the number of missing combinations that would reach that picture first and could use it, less those of the lines above. None is 0, and no other picture that may be asked for would do better in its turn. What's left over is just what no such picture can put right. | Where a new file would be reached through a link, which new folders would stop a search, the order of equal counts, the cards that a job names, and its warnings. |
 
 The compiler checks that the program only reads files. At run time it can read only the three paths

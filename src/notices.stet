@@ -30,14 +30,14 @@ pub fn find(art: Tree, fallbacks: Fallbacks, resolved: [Resolved], names: Pictur
       == (art.nodes.get(path) is some(:file(_, 0)) and names.is_picture(path))
   }
 
-  // So is every symbolic link that leads from a language's or a shared folder into another one.
+  // So is every symbolic link that leads into another language.
   claim every path, node in art.nodes {
     if node is :link(_)
         and art.look_up(path).target is :picture(to)
           | :placeholder(to)
           | :folder(to)
           | :special(to) {
-      result.crossing_links.has(Link { path, to }) == crosses(fallbacks, path, to)
+      result.crossing_links.has(Link { path, to }) == crosses(art, fallbacks, path, to)
     }
   }
 
@@ -60,7 +60,7 @@ pub fn find(art: Tree, fallbacks: Fallbacks, resolved: [Resolved], names: Pictur
       :nothing => notices.broken_links.push(Link { path, to: held })
       :outside => notices.outside_links.push(Link { path, to: held })
       :picture(to) | :placeholder(to) | :folder(to) | :special(to) => {
-        if crosses(fallbacks, path, to) { notices.crossing_links.push(Link { path, to }) }
+        if crosses(art, fallbacks, path, to) { notices.crossing_links.push(Link { path, to }) }
       }
     }
   }
@@ -70,22 +70,21 @@ pub fn find(art: Tree, fallbacks: Fallbacks, resolved: [Resolved], names: Pictur
 
 // A top folder that the fallback order doesn't name may be a language too, so only a shared one is
 // a safe place to lead.
-fn crosses(fallbacks: Fallbacks, link: Str, destination: Str) -> Bool {
-  // A link from one language's folder into another's always counts.
-  claim every own in fallbacks.languages {
-    every other in fallbacks.languages {
-      if is_in_folder(link, own)
-          and is_in_folder(destination, other)
-          and not fallbacks.shared.has(other) {
-        result == (own != other)
+fn crosses(art: Tree, fallbacks: Fallbacks, link: Str, destination: Str) -> Bool {
+  // A link from inside one top folder into another counts, unless that one is shared.
+  claim every own: Text {
+    every other: Text {
+      if is_in_folder(link, own) and is_in_folder(destination, other) {
+        result == (own != other and not fallbacks.shared.has(other))
       }
     }
   }
 
   from = link.cut('/').0
   to = destination.cut('/').0
-  is_searched = fallbacks.languages.has(from) or fallbacks.shared.has(from)
-  is_searched and to != from and not fallbacks.shared.has(to)
+  starts_in_a_folder = link.has('/') or fallbacks.languages.has(link) or fallbacks.shared.has(link)
+  ends_in_a_folder = destination.has('/') or art.nodes.get(destination) == :folder
+  starts_in_a_folder and ends_in_a_folder and to != from and not fallbacks.shared.has(to)
 }
 
 fn crossing_hard_links(art: Tree, fallbacks: Fallbacks) -> List<List<Text>> {

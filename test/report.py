@@ -114,7 +114,8 @@ def check_no_quiet_crossing(game, results, lines):
     for _, path, _ in results.values():
         language, _, below = real(path).partition("/")
         if below and language in game.languages and not path.startswith(language + "/"):
-            assert any((real(path) + "/").startswith(end + "/") for end in ends), path
+            steps = [real(path[:at]) for at, char in enumerate(path + "/") if char == "/"]
+            assert any(step in ends and step.split("/")[0] == language for step in steps), path
 
 
 def with_names_sorted(line):
