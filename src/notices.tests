@@ -71,6 +71,14 @@ test "placeholders, and links that lead nowhere or out, are noticed" {
     }
 }
 
+test "a link to an empty file is a placeholder, whatever that file is called" {
+  expect notices_of([
+    "store/todo empty",
+    "de/x.png -> ../store/todo",
+    "de/notes -> ../store/todo",
+  ]).placeholders == ["de/x.png"]
+}
+
 test "a picture is unused if it's misnamed, or always comes too late" {
   expect notices_of([
     "en/base/1x/a.png",
