@@ -24,10 +24,14 @@ pub data Notices {
 pub fn find(art: Tree, fallbacks: Fallbacks, resolved: [Resolved], names: PictureNames) -> Notices {
   claim result.unused == unused_pictures(art, fallbacks, resolved, names)
 
-  // Every empty picture is noticed, and nothing else is called a placeholder.
+  // Every picture's name that opens an empty file is a placeholder, and nothing else is.
   claim every path: Text {
     result.placeholders.has(path)
-      == (art.nodes.get(path) is some(:file(_, 0)) and names.is_picture(path))
+      == (names.is_picture(path) and match art.nodes.get(path) {
+        some(:file(_, size)) => size == 0
+        some(:link(_)) => art.look_up(path).target is :placeholder(_)
+        some(:folder | :special) | none => false
+      })
   }
 
   // So is every symbolic link that leads into another language.

@@ -94,7 +94,7 @@ def expected_notices(game):
                 broken.append(held)
             elif start in tops and end in folders and end not in [start, *game.shared]:
                 crossing.append(f"{path} -> {real(path)}")
-        elif os.path.isfile("art/" + path) and os.path.getsize("art/" + path) == 0 and model.is_picture(game, path):
+        if os.path.isfile("art/" + path) and os.path.getsize("art/" + path) == 0 and model.is_picture(game, path):
             placeholders.append(path)
     for names in model.names_by_file().values():
         tops = {name.split("/")[0] for name in names}
