@@ -36,8 +36,9 @@ a card wrongly.
   stays inside only if it spells the art folder's real path.
 - A file that's directly in the art folder belongs to no language, whatever it's called.
 - Names match exactly, capitals included. A picture's name may have subfolders, but no `..`.
-- A placeholder is a picture of 0 bytes. Nothing checks that other pictures can be decoded.
-- Only a file with a usual picture's extension, or one from the card list, can be called unused or
+- A placeholder is a picture of 0 bytes, or a link to an empty file. Nothing checks that other
+  pictures can be decoded, or opens any but a hidden deck's backs.
+- Only a name with a usual picture's extension, or one from the card list, can be called unused or
   a placeholder.
 - A picture that the game shows in the wrong language still counts as used.
 - A card list is refused if two decks' names differ only in capitals, spacing, invisible marks or

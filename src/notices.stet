@@ -60,7 +60,9 @@ pub fn find(art: Tree, fallbacks: Fallbacks, resolved: [Resolved], names: Pictur
   for path, node in art.nodes {
     if node is :file(_, 0) and names.is_picture(path) { notices.placeholders.push(path) }
     :link(held) = node else continue
-    match art.look_up(path).target {
+    target = art.look_up(path).target
+    if target is :placeholder(_) and names.is_picture(path) { notices.placeholders.push(path) }
+    match target {
       :nothing => notices.broken_links.push(Link { path, to: held })
       :outside => notices.outside_links.push(Link { path, to: held })
       :picture(to) | :placeholder(to) | :folder(to) | :special(to) => {
