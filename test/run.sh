@@ -46,6 +46,13 @@ ln -s ../../../../cards.csv $german; expect_german 1 outside
 touch $german; expect_german 1 placeholder
 mkfifo $german; expect_german 1 not_a_file
 
+# Saving over this placeholder would change a file that isn't in the art folder.
+touch template.png
+ln template.png $german
+expect_exit 1 "$PROGRAM" cards.csv order.json art --print work
+expect_text out "delete the link first"
+rm $german
+
 # The art folder may itself be reached through a link.
 echo Sturm > art/de/sturm.png
 ln -s "$(pwd -P)/art/de/sturm.png" $german
