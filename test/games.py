@@ -76,6 +76,7 @@ def build_art(rng, places):
         "link to a folder": 0.5,
         "link to a blob": 0.5,
         "hard link": 1,
+        "hard link from outside": 0.5,
         "outside": 0.1,
         "link by mount": 0.1,
         "folder link by mount": 0.1,
@@ -122,6 +123,12 @@ def add_entry(rng, kind, places, files):
         files.append(path)
     elif kind == "hard link" and files:
         os.link(rng.choice(files), path)
+    elif kind == "hard link from outside":
+        original = f"original-{len(files)}"
+        with open(original, "w") as file:
+            file.write(rng.choice(["", "x"]))
+        os.link(original, path)
+        files.append(path)
     elif kind == "link to a blob":
         blob = rng.choice(["art", folder]) + f"/blob-{len(files)}" + rng.choice(["", ".png"])
         with open(blob, "w") as file:
