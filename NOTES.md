@@ -53,7 +53,7 @@ a card wrongly.
   picture could put right is left over until that's mended.
 - Between equal counts, the picture that spoils the fewest combinations comes first, then the one
   that's earliest in the fallback orders, and then the first by name.
-- A job warns if it replaces a symbolic link, or a file with another name in the art folder.
+- A job warns if it replaces a symbolic link, or a file with another name anywhere on the disk.
 - A job warns if another language's text would fall back to it. The next survey lists the remedy.
 - Backs that differ fail their deck but aren't on the work list, since no picture is missing.
 - If any folder can't be listed, or a hidden deck's back can't be read or is seen to change, the

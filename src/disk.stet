@@ -13,7 +13,10 @@ pub type ArtFolder { handle: io.Folder, pub readonly tree: Tree }
 pub fn ArtFolder.open(path: Path) -> ArtFolder {
   handle = io.Folder.open_to_read(path)
   var art = Tree.new(io.real_path(path))
-  for entry in handle.walk(enter: _ => true) { art.add(entry.name, node_of(handle, entry)) }
+  for entry in handle.walk(enter: _ => true) {
+    art.add(entry.name, node_of(handle, entry), has_other_names(handle, entry))
+  }
+
   ArtFolder { handle, tree: art }
 }
 
@@ -30,6 +33,13 @@ pub fn ArtFolder.digest(self, path: Str) -> Digest {
 
 fn file_node(stat: io.Stat) -> Node {
   :file(FileId { device: stat.device, inode: stat.inode }, stat.size)
+}
+
+// Only the kernel's count shows a hard link that's outside the art folder.
+fn has_other_names(handle: io.Folder, entry: io.Entry) -> Bool {
+  entry.stat.kind == :file
+    and file_details.metadata_in(handle, entry.name) is some(details)
+    and details.links > 1
 }
 
 fn node_of(handle: io.Folder, entry: io.Entry) -> Node {

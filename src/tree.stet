@@ -19,7 +19,7 @@ pub type Tree {
   root: List<Text>,  // the names in the art folder's own absolute, real path
   pub readonly nodes: Map<Text, Node> = Map(),  // by real path
   pub readonly homes: Map<FileId, List<Text?>> = Map(),  // the top folders that hold each file
-  pub readonly hard_linked: Set<FileId> = Set(),  // the files that have several names
+  pub readonly hard_linked: Set<FileId> = Set(),  // the files that have several names, anywhere
 }
   // None of a file's hard links is overlooked, and none is made up.
   claim every path, node in @nodes {
@@ -70,10 +70,10 @@ pub fn Tree.new(real_root: Str) -> Tree {
   Tree { root: names_in(real_root).filter(name => not name.is_empty()) }
 }
 
-pub fn Tree.add(edit self, path: Str, take node: Node) {
+pub fn Tree.add(edit self, path: Str, take node: Node, has_other_names: Bool = false) {
   if @nodes.has(path) { return }
   if node is :file(id, _) {
-    if @homes.has(id) { @hard_linked.add(id) }
+    if has_other_names or @homes.has(id) { @hard_linked.add(id) }
     @homes.get_or_insert(id, []).push_unique(top_folder(path))
   }
 
