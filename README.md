@@ -59,12 +59,12 @@ the art folder. They end at the findings that get printed, and the exit code. Mo
 
 | Proved, for any such input | Where the proof stops, and tests take over |
 |-|-|
-| Each side of each card has exactly one outcome, a picture or "missing", in each language, edition and screen that has the card. It comes from the first folder in the search where the name leads to something. A picture is always a regular file that isn't empty, and one that takes no link to reach is always found. | Putting the search in order, joining a folder and a picture's name, and where a symbolic link leads. |
+| Each side of each card has exactly one outcome, a picture or "missing", in each language, edition and screen that has the card. It comes from the first folder in the search where the name leads to something. A picture is always a regular file that isn't empty. With no link on the way, a picture or a placeholder is always found, and an absent name leads to nothing. | Putting the search in order, joining a folder and a picture's name, and where a symbolic link leads. |
 | A side with text passes with that picture exactly when all of the file's names in the art folder, hard links included, are in its own language's folder. A side without text always does. | Which file a symbolic link leads to. |
 | A hidden deck passes exactly when, in each of those settings, its cards all have backs with one digest. Each digest was asked for by that back's own file. | Reading the file and taking its SHA-256. |
-| The survey passes exactly when nothing is missing and no deck fails. Once a survey has begun, the program exits with 0 only if it passes, and with 1 only if it doesn't. | Choosing between 2 and 3 when something goes wrong. |
+| The survey passes exactly when nothing is missing and no deck fails. Once its command line is accepted, the program exits with 0 only if it passes, and with 1 only if it doesn't. | Choosing between 2 and 3 when something goes wrong. |
 | A file that a combination stops at is never called unused, even if it's in the wrong language. Nothing is, while a search stops at a link out of the art folder. | That the links on the way to that file are all found, so that they aren't called unused either. |
-| Every empty picture is noticed. So is every symbolic link that breaks, leaves the art folder, or leads from inside one top folder to something inside another that isn't shared. | Where those links lead, the notices of hard links and of links such as de -> en, and which other names than the cards' own are pictures. |
+| Every empty picture is noticed, even behind a link. So is every symbolic link that breaks, leaves the art folder, or leads from inside one top folder to something inside another that isn't shared. | Where those links lead, the notices of hard links and of links such as de -> en, and which other names than the cards' own are pictures. |
 | Each count on the work list is the number of missing combinations that would reach that picture first and could use it, less those of the lines above. None is 0, and no other picture that may be asked for would do better in its turn. What's left over is just what no such picture can put right. | Where a new file would be reached through a link, which new folders would stop a search, the order of equal counts, the cards that a job names, and its warnings. |
 
 The compiler checks that the program only reads files. At run time it can read only the three paths

@@ -112,6 +112,14 @@ pub fn gather<E>(
   }
 
   resolved = survey.resolve_all(art, fallbacks, sides)
+
+  // A picture is on its own trail, so it counts as used along with the links that lead to it.
+  prove every found in resolved {
+    every lookup in found.lookups {
+      if lookup.target is :picture(file) { lookup.trail.has(file) }
+    }
+  }
+
   digests = Map.of(decks.back_files(resolved).keys(), file => (file, read_digest(file, digest_of)))
   hidden_decks = decks.check_all(resolved, fallbacks.views.size, digests)
   names = PictureNames(sides)

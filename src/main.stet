@@ -80,6 +80,9 @@ fn complain(exit_code: u8, message: Str) -> u8 {
 }
 
 fn main() -> u8 {
+  // A command line that's understood always gets a survey.
+  claim after cli.read(_, _, _, _, _) returned _ { run called }
+
   // A survey that couldn't be made never exits as if it had a verdict.
   claim if run called { result == 2 or last run returned code and result == code }
 

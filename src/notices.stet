@@ -128,7 +128,10 @@ fn unused_pictures(
   resolved: [Resolved],
   names: PictureNames,
 ) -> List<Unused>? {
-  claim (result is none) == resolved.any(side => side.leads_outside())
+  claim (result is none) == any side in resolved {
+    any outcome in side.outcomes { outcome is some(:missing(:blocked(_, :outside))) }
+  }
+
   claim if result is some(pictures) {
     every path: Text {
       pictures.any(picture => picture.path == path)

@@ -94,18 +94,23 @@ pub fn Tree.look_up(self, path: Str) -> Lookup {
   // The trail to a file ends with that file.
   claim if result.target is :picture(file) { result.trail.last() == file }
 
-  // One that takes no link to reach is always found.
-  claim if @has_plain_picture(path) { result.target == :picture(path) }
+  // A file that takes no link to reach is always found, even if it's empty.
+  claim if @is_real(path) and @nodes.get(path) is some(:file(_, size)) {
+    if size > 0 { result.target == :picture(path) } else { result.target == :placeholder(path) }
+  }
 
-  // Without a link, a picture that's absent or empty can be saved at its name.
+  // Without a link, an absent name leads to nothing, and only a file saved there could change that.
+  claim if @is_direct(path) and not @nodes.has(path) { result.dead_end == path }
   claim if result.dead_end is not none { result.target is :nothing }
-  claim if @is_direct(path) { result.trail.has(path) }
+  claim if @is_direct(path) { result.trail.size == 1 and result.trail.has(path) }
 
   var pending = names_in(path).reversed(), trail = List<Text>()
   var position = Position {}, links_followed = 0
   spec var done = 0  // For a direct path, how many of its bytes have been followed.
   while pending.pop() is some(name) {
-    invariant if @is_direct(path) { is_on_course(path, done, position, pending) }
+    invariant if @is_direct(path) {
+      is_on_course(path, done, position, pending) and trail.is_empty()
+    }
 
     // On a direct path, the name is its next one, and `place` is all of it so far.
     proof next_name(self, path, done, position, pending, name)
@@ -160,14 +165,11 @@ spec fn Tree.is_direct(self, path: Str) -> Bool {
     }
 }
 
-// Whether this is the real path of a file that isn't empty.
-spec fn Tree.has_plain_picture(self, path: Str) -> Bool {
-  @nodes.get(path) is some(:file(_, size))
-    and size > 0
-    and (every name in path.split('/') { name is not "" | "." | ".." })
-    and every at, byte in path.bytes {
-      if byte == '/' { @nodes.get(path[..at]) == :folder }
-    }
+// Whether there are only real folders on the way to this path.
+spec fn Tree.is_real(self, path: Str) -> Bool {
+  (every name in path.split('/') { name is not "" | "." | ".." }) and every at, byte in path.bytes {
+    if byte == '/' { @nodes.get(path[..at]) == :folder }
+  }
 }
 
 // How far a lookup has come: a real folder in the tree, or `height` levels above the art folder. A
