@@ -1,8 +1,8 @@
 # Notes
 
 ## Open questions about the spec
-SPEC.md is a short brief. Where it can be read in two ways, the survey takes the one that can't pass
-a card wrongly.
+SPEC.md is a short brief. Where it can be read in two ways, the survey mostly takes the one that
+can't pass a card wrongly.
 
 - **Does the game fall back past an empty placeholder?** Taken as no. It falls back "when one is
   absent", so it stops at the first name that's there. If that's a placeholder, or the wrong
@@ -11,14 +11,23 @@ a card wrongly.
   its words are in. It needs a file in its own language's folder.
 - **Is a regional variant, such as de-AT beside de, another language?** Taken as yes.
 - **Whose picture is a file that's hard-linked into two languages?** The disk doesn't say, so it
-  passes in neither.
+  passes in neither. The work list asks for both, though replacing one would put both right.
 - **Is a plain copy of another language's picture that language's?** Taken as no, since two
-  languages can have the same words. A separate file in de/ counts as German.
+  languages can have the same words. A separate file in de/ counts as German. So does one that's
+  hard-linked to a name outside the art folder, even if en/ links out to that name. Refusing those
+  would fail all text in a folder that's backed up by hard links.
+- **May a language's folder be a link, as in de -> de-v2?** Taken as no. de-v2 may be another
+  language, so German text is missing until the link is replaced by the folder.
 - **What's unused, while a combination's search stops at a link out of the art folder?** Taken as
   nothing, and the report says that it can't tell. That link may dangle or lead back in, so the game
   could be showing any picture.
 - **How do editions relate to expansions?** An edition is a list of expansion folders. It has the
-  cards of those expansions, and looks for every card's pictures in all of them, in order.
+  cards of those expansions, and looks for every card's pictures in all of them, in order. So if two
+  expansions each have a 001.png, both cards pass with the first. The alternative is to look in a
+  card's own expansion first.
+- **Should the work list ask for what a failing deck needs?** Taken as no: it asks only for missing
+  pictures. If a deck's backs come in 1x and 2x and one card has neither, it may ask for just the 2x,
+  and the deck then fails on phones with nothing left on the list.
 
 ## Rules that must always hold
 1. A card marked as bearing text never passes with another language's picture, even through a link.
@@ -55,7 +64,8 @@ a card wrongly.
   that's earliest in the fallback orders, and then the first by name.
 - A job warns if it replaces a symbolic link, or a file with another name anywhere on the disk.
 - A job warns if another language's text would fall back to it. The next survey lists the remedy.
-- Backs that differ fail their deck but aren't on the work list, since no picture is missing.
 - If any folder can't be listed, or a hidden deck's back can't be read or is seen to change, the
   survey stops with 2 and gives no verdict.
 - A CSV cell that a spreadsheet would run as a formula gets a `'` in front.
+- The report shows a name's control characters, and bytes that aren't UTF-8, as U+FFFD. The sheets
+  keep control characters, and write such a byte as a private-use character.

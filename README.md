@@ -22,7 +22,7 @@ A *combination* is one side of a card in one language, edition and screen. Add
 list, both as CSV.
 
 It exits with 0 if the art passes, 1 if a combination is missing or a deck fails, 2 if an input is
-wrong or unreadable, and 3 if output was lost.
+wrong or unreadable, and 3 if output was lost. A closed pipe, as with `| head`, ends it with 141.
 
 ## What it reads
 **The art folder** holds `LANGUAGE/EXPANSION/RESOLUTION/PICTURE`, as in `de/seas/2x/storm.svg`.
