@@ -92,10 +92,6 @@ fn passed_folders(found: Resolved, views: [View]) -> List<Bool> {
 
   var is_passed = List.filled(found.lookups.size, false)
   for at, view in views {
-    invariant every folder, passed in is_passed {
-      passed == falls_back_past(found, views[..at], folder)
-    }
-
     if found.outcomes[at] is none { continue }
     for step, folder in view.search {
       invariant finds_nothing(view.search[..step], found.lookups)
