@@ -20,6 +20,25 @@ fn with_game(scene: fn()) {
   )
 }
 
+const two_editions = """
+  \{
+    "languages": \{ "en": ["en"] },
+    "editions": \{ "classic": ["base"], "voyage": ["seas", "base"] },
+    "screens": \{ "phone": ["1x"] }
+  }
+  """
+
+// Starts with just these cards and pictures. Each picture is a path in the art folder and its
+// bytes.
+fn with_own_game(rows: Str, order: Str, pictures: [(Str, Str)], scene: fn()) {
+  scenarios.run(main, autostart: false, () => {
+    write_file("cards.csv", heading + rows)
+    write_file("order.json", order)
+    for (path, contents) in pictures { write_file("art/{path}", contents) }
+    scene()
+  })
+}
+
 fn refusal(message: Str) -> CommandResult {
   CommandResult { exit_code: 2, stderr: "card-art: {message}\n" }
 }
@@ -91,6 +110,45 @@ test "a space that nobody can see doesn't take a card out of its deck" with scen
     write_file("art/common/base/1x/b.png", "another")
     expect run_command(command)
       == refusal("cards.csv: card B: type its hidden deck exactly as card A does, \"events\"")
+  })
+}
+
+test "a misspelled deck doesn't let a marked card pass" with scenarios {
+  rows = """
+    Feast,base,f.png,b.png,no,events
+    Raid,base,r.png,b.png,no,events
+    Storm,base,s.png,old.png,no,evnets
+    """
+  pictures: List<(Str, Str)> = [
+    ("en/base/1x/f.png", "f"),
+    ("en/base/1x/r.png", "r"),
+    ("en/base/1x/s.png", "s"),
+    ("en/base/1x/b.png", "b"),
+    ("en/base/1x/old.png", "old"),
+  ]
+  with_own_game(rows, two_editions, pictures, () => {
+    expect run_command(command)
+      == refusal("cards.csv: card Storm: no other card is in its hidden deck, \"evnets\"")
+  })
+}
+
+test "a deck of two is accepted, though an edition has only one of them" with scenarios {
+  rows = "Feast,base,f.png,b.png,no,events\nStorm,seas,s.png,b.png,no,events"
+  pictures: List<(Str, Str)> = [
+    ("en/base/1x/f.png", "f"),
+    ("en/base/1x/b.png", "b"),
+    ("en/seas/1x/s.png", "s"),
+  ]
+  with_own_game(rows, two_editions, pictures, () => {
+    expect run_command(command) == CommandResult {
+      stdout: """
+        PASSED. Combinations missing: 0 of 6. Hidden decks failing: 0 of 1.
+
+        Hidden decks
+          events (2 cards) passes
+
+        """,
+    }
   })
 }
 
