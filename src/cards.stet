@@ -36,7 +36,18 @@ table TextMark | on_face: Bool | on_back: Bool {
   yes          | true          | true
 }
 
+// Whether this side is in a hidden deck that no other card names.
+pub spec fn is_alone_in_deck(side: Side, sides: [Side]) -> Bool {
+  side.hidden_deck is not none and every other in sides {
+    if other.hidden_deck == side.hidden_deck { other.card == side.card }
+  }
+}
+
 pub fn parse(source: Str, fallbacks: Fallbacks) -> List<Side> {
+  claim if succeeds {
+    every side in result { not is_alone_in_deck(side, result) }
+  }
+
   rows = csv.decode_with<Row>(
     source,
     csv.Options { max_row_bytes: source.size },

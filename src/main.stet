@@ -41,6 +41,11 @@ fn run(options: Options) -> u8 {
       and any ArtFolder.open returned opened { identical(opened.tree, listed) }
   }
 
+  // No survey is made, so none passes, with a hidden deck that only one card names.
+  claim before findings.gather(_, _, given_sides, _) {
+    every side in given_sides { not cards.is_alone_in_deck(side, given_sides) }
+  }
+
   claim before print(printed, _) {
     last findings.gather returned gathered and identical(gathered, printed)
   }

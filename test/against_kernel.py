@@ -19,11 +19,28 @@ import report
 from model import passing, real
 
 
-def run(output):
+def attempt(output):
     command = [os.environ["PROGRAM"], "cards.csv", "order.json", "art", "--print", output]
-    done = subprocess.run(command, capture_output=True, text=True, timeout=60)
+    return subprocess.run(command, capture_output=True, text=True, timeout=60)
+
+
+def run(output):
+    done = attempt(output)
     assert done.stderr == "", done.stderr
     return done.returncode, done.stdout
+
+
+def check_lone_cards(rng, game):
+    """The first card that's alone in its deck is refused, until each has been given a partner."""
+    refusals = ""
+    for card in model.lone_cards(game):
+        done = attempt(rng.choice(["report", "work", "combinations"]))
+        problem = f'card {card["card"]}: no other card is in its hidden deck, "{card["hidden_deck"]}"'
+        assert (done.returncode, done.stdout, done.stderr) == (2, "", f"card-art: cards.csv: {problem}\n")
+        refusals += done.stderr
+        game.add_partner(rng, card)
+        game.write()
+    return refusals
 
 
 def check_combinations(game, results):
@@ -143,6 +160,7 @@ def check(seed):
     game = games.Game(rng)
     game.write()
     games.build_art(rng, game.places)
+    refusals = check_lone_cards(rng, game)
     results = model.resolve(model.combinations(game))
     check_combinations(game, results)
     jobs = list(csv.DictReader(run("work")[1].splitlines()))
@@ -150,11 +168,12 @@ def check(seed):
     report.check(game, results, jobs, text)
     check_work(game, results, jobs)
     check_unused(game, results)
-    return text
+    return refusals + text
 
 
 # A check shows nothing unless some game gives it something to look at.
 never_seen = {
+    "no other card is in its hidden deck",
     "PASSED",
     "FAILED. Combinations missing: 0 ",
     "failing: 2 of 3",
@@ -181,7 +200,7 @@ for seed in range(int(sys.argv[1]) if len(sys.argv) > 1 else 300):
         try:
             text = check(seed)
         except Exception:
-            print(f"seed {seed} failed:\n{run('report')[1]}")
+            print(f"seed {seed} failed:\n{attempt('report').stdout}")
             raise
         os.chdir(start)
         never_seen = {words for words in never_seen if words not in text}

@@ -31,12 +31,19 @@ class Game:
         self.priority = rng.sample(AXES, 3)
         self.views = list(itertools.product(self.languages, self.editions, self.screens))
 
-        in_play = sorted({name for names in self.editions.values() for name in names})
-        self.cards = [random_card(rng, name, in_play, pictures) for name in "ABCDE"[: rng.randint(1, 5)]]
+        self.in_play = sorted({name for names in self.editions.values() for name in names})
+        self.pictures = pictures
+        self.cards = [random_card(rng, name, self.in_play, pictures) for name in "ABCDE"[: rng.randint(1, 5)]]
 
         # No fallback order names store/.
         tops = languages + self.shared + ["store"]
         self.places = ["/".join(names) for names in itertools.product(tops, expansions, resolutions, pictures)]
+
+    def add_partner(self, rng, card):
+        """Adds another card to this one's hidden deck."""
+        partner = random_card(rng, card["card"] + "2", self.in_play, self.pictures)
+        partner.update(back=partner["back"] or card["back"], hidden_deck=card["hidden_deck"])
+        self.cards.insert(rng.randint(0, len(self.cards)), partner)
 
     def write(self):
         order = dict(languages=self.languages, editions=self.editions, screens=self.screens)

@@ -87,6 +87,12 @@ def passing(results):
     return {key for key, result in results.items() if result[0] == "ok"}
 
 
+def lone_cards(game):
+    """The cards that are the only ones to name their hidden decks."""
+    decks = [card["hidden_deck"] for card in game.cards]
+    return [card for card in game.cards if card["hidden_deck"] and decks.count(card["hidden_deck"]) == 1]
+
+
 def deck_failures(game, results):
     """Maps each deck to the views that it fails in, and those to its cards by their backs' bytes."""
     decks = {card["hidden_deck"]: {} for card in game.cards if card["hidden_deck"]}
