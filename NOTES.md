@@ -37,6 +37,7 @@ can't pass a card wrongly.
 5. The work list begins with the picture that puts the most right, and its counts are true.
 6. A picture that the game shows is never called unused.
 7. The survey changes nothing on the disk.
+8. No survey passes with a hidden deck that only one card names.
 
 ## Other rules
 - A link that dangles or loops counts as absent, so the game falls back past it.
@@ -52,6 +53,8 @@ can't pass a card wrongly.
 - A picture that the game shows in the wrong language still counts as used.
 - A card list is refused if two decks' names differ only in capitals, spacing, invisible marks or
   how an accent is encoded.
+- Failing that, it's refused if only one card in the whole list names some hidden deck, and the first
+  such card is named. An edition may have just one card of a larger deck.
 - A deck's backs are compared within one language, edition and screen, and may differ between them.
 - A symbolic link is "into another language" if it's in any top folder, or stands for a language's
   or a shared one, and ends in another that isn't shared. Notices alone don't fail a survey.

@@ -68,6 +68,7 @@ pub fn parse(source: Str, fallbacks: Fallbacks) -> List<Side> {
   }
 
   validate_deck_names(rows)
+  validate_deck_sizes(sides)
   sides
 }
 
@@ -79,6 +80,19 @@ fn validate_deck_names(rows: [Row]) {
       fail odd.mistake(
         "type its hidden deck exactly as card {first.card} does, \"{first.hidden_deck}\""
       )
+    }
+  }
+}
+
+// A deck of one card hides nothing, and is most likely another deck misspelled.
+fn validate_deck_sizes(sides: [Side]) {
+  claim fails == any side in sides { is_alone_in_deck(side, sides) }
+
+  by_deck = sides.group_by(side => side.hidden_deck)
+  for side in sides {
+    deck = side.hidden_deck else continue
+    if by_deck[side.hidden_deck].all(other => other.card == side.card) {
+      fail card_mistake(side.card, "no other card is in its hidden deck, \"{deck}\"")
     }
   }
 }
@@ -126,7 +140,11 @@ fn Row.picture_path(self, cell: Str) -> Text {
   cell
 }
 
-fn Row.mistake(self, problem: Str) -> Mistake { Mistake { message: "card {@card}: {problem}" } }
+fn Row.mistake(self, problem: Str) -> Mistake { card_mistake(@card, problem) }
+
+fn card_mistake(card: Str, problem: Str) -> Mistake {
+  Mistake { message: "card {card}: {problem}" }
+}
 
 fn unless_blank(cell: Str) -> Text? {
   if cell.is_empty() { none } else { cell }

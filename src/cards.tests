@@ -6,7 +6,13 @@ fn mistake_in(rows: Str) -> Text {
 }
 
 test "a card has a face, and may have a back" {
-  expect sides_of("Map,,map.png,,,\n Storm , seas,storm.png,backs/event.png,face,events\n") == [
+  rows = """
+    Map,,map.png,,,
+     Storm , seas,storm.png,backs/event.png,face,events
+    Raid,,raid.png,b.png,,events
+
+    """
+  expect sides_of(rows) == [
     Side { card: "Map", facing: :face, picture: "map.png" },
     Side { card: "Storm", facing: :face, picture: "storm.png", has_text: true, expansion: "seas" },
     Side {
@@ -16,6 +22,8 @@ test "a card has a face, and may have a back" {
       expansion: "seas",
       hidden_deck: "events",
     },
+    Side { card: "Raid", facing: :face, picture: "raid.png" },
+    Side { card: "Raid", facing: :back, picture: "b.png", hidden_deck: "events" },
   ]
 }
 
@@ -84,9 +92,9 @@ test "names that read the same never make two hidden decks" (slips: List<Slip>) 
   name = each("sea events", "événements", "große Fahrt", "海 1")
   var retyped: Text = name
   for slip in slips { retyped = slip.apply(retyped) }
-  rows = "A,,a,b,,{name}\nB,,a,b,,loot\nC,,a,b,,\"{retyped}\""
+  rows = "A,,a,b,,{name}\nB,,a,b,,loot\nC,,a,b,,\"{retyped}\"\nD,,a,b,,loot"
   if retyped.trim_chars(" ") == name {
-    expect sides_of(rows).filter_map(side => side.hidden_deck) == [name, "loot", name]
+    expect sides_of(rows).filter_map(side => side.hidden_deck) == [name, "loot", name, "loot"]
   } else {
     expect mistake_in(rows) == "card C: type its hidden deck exactly as card A does, \"{name}\""
   }
@@ -94,8 +102,18 @@ test "names that read the same never make two hidden decks" (slips: List<Slip>) 
 
 test "names that read differently are different hidden decks" {
   (first, second) = each(("age 1", "age 2"), ("1 11", "11 1"), ("schon", "schön"), ("海", "空"))
-  expect sides_of("A,,a,b,,{first}\nB,,a,b,,{second}").filter_map(side => side.hidden_deck)
-    == [first, second]
+  rows = "A,,a,b,,{first}\nB,,a,b,,{second}\nC,,a,b,,{first}\nD,,a,b,,{second}"
+  expect sides_of(rows).filter_map(side => side.hidden_deck) == [first, second, first, second]
+}
+
+test "the first card that's alone in its hidden deck is named" {
+  expect mistake_in("A,,a,b,,events\nB,,a,b,,roles\nC,,a,b,,loot\nD,,a,b,,events")
+    == "card B: no other card is in its hidden deck, \"roles\""
+}
+
+test "a deck that's typed in two ways is named before a card that's alone" {
+  expect mistake_in("A,,a,b,,loot\nB,,a,b,,events\nC,,a,b,,Events")
+    == "card C: type its hidden deck exactly as card B does, \"events\""
 }
 
 test "a picture's name can't choose another folder" {
@@ -105,7 +123,9 @@ test "a picture's name can't choose another folder" {
 
 test "a misspelled heading doesn't turn a rule off" {
   misspelled = heading.replace(each("text", "hidden_deck", "expansion"), "other")
-  expect parse(misspelled + "A,,a,b,yes,events", small_game()) fails Mistake { .. }
+  expect parse(misspelled + "A,,a,b,yes,events\nB,,a,b,yes,events", small_game()) fails Mistake {
+    ..,
+  }
 }
 
 test "a spreadsheet's export is read, with its extra columns" {
@@ -121,7 +141,8 @@ test "a spreadsheet's blank row is passed over, but not a card that has lost its
 }
 
 test "a row may be of any length" {
-  expect sides_of("A,,a,b,,sea{" ".repeat(1 << 20)}events").size == 2
+  deck = "sea{" ".repeat(1 << 20)}events"
+  expect sides_of("A,,a,b,,{deck}\nB,,a,b,,{deck}").size == 4
 }
 
 test "a picture is named like a usual one, or like one in the card list" {

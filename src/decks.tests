@@ -6,6 +6,7 @@ const card_list = """
   B,seas,b.png,new.png,,events
   C,base,c.png,c-back.png,,loot
   D,base,d.png,d-back.png,,
+  E,seas,e.png,c-back.png,,loot
   """
 
 // Whether each deck fails in en classic, en voyage, de classic and de voyage. Each file is a path
@@ -39,7 +40,7 @@ test "a deck fails only where the odd card is played" {
   expect failures(files)[0].1 == [false, false, false, true]
 }
 
-test "a card with no back fails its deck, even if it's alone" {
+test "a card with no back fails its deck, even in an edition where it's alone" {
   expect failures([("en/base/1x/old.png", 1)])
     == [("events", [false, true, false, true]), ("loot", [true, true, true, true])]
 }

@@ -75,13 +75,14 @@ test "a deck that fails shows which cards can be told apart" {
     C,seas,face.png,odd.png,,events
     D,seas,face.png,gone.png,,events
     E,,face.png,a.png,,loot
+    F,,face.png,b.png,,loot
     """
   lines: List<Str> = [
     "en/base/1x/face.png", "en/base/1x/a.png", "en/base/1x/b.png", "en/seas/1x/odd.png",
   ]
   report = report_on(rows, lines)
   expect report.starts_with(
-    "FAILED. Combinations missing: 2 of 32. Hidden decks failing: 1 of 2.\n"
+    "FAILED. Combinations missing: 2 of 40. Hidden decks failing: 1 of 2.\n"
   )
   expect report.ends_with("""
     Hidden decks
@@ -91,7 +92,7 @@ test "a deck that fails shows which cards can be told apart" {
           en/base/1x/a.png: A, B
           en/seas/1x/odd.png: C
           no back: D
-      loot (1 card) passes
+      loot (2 cards) passes
 
     """)
 }
