@@ -28,6 +28,14 @@ const two_editions = """
   }
   """
 
+const separate_editions = """
+  \{
+    "languages": \{ "en": ["en"] },
+    "editions": \{ "voyage": ["seas", "base"], "solo": ["lone"] },
+    "screens": \{ "phone": ["1x"] }
+  }
+  """
+
 // Starts with just these cards and pictures. Each picture is a path in the art folder and its
 // bytes.
 fn with_own_game(rows: Str, order: Str, pictures: [(Str, Str)], scene: fn()) {
@@ -148,6 +156,77 @@ test "a deck of two is accepted, though an edition has only one of them" with sc
           events (2 cards) passes
 
         """,
+    }
+  })
+}
+
+test "a card that passes with another expansion's face is noticed" with scenarios {
+  rows = "Harbour,base,001.png,,face,\nKraken,seas,001.png,,face,"
+  with_own_game(rows, two_editions, [("en/base/1x/001.png", "001")], () => {
+    expect run_command(command) == CommandResult {
+      stdout: """
+        PASSED. Combinations missing: 0 of 3. Hidden decks failing: 0 of 0.
+
+        Faces shared between expansions
+          001.png: Harbour (base), Kraken (seas)
+
+        """,
+    }
+  })
+}
+
+test "shared faces come after the decks, by the first card that each line lists" with scenarios {
+  rows = """
+    Hermit,lone,z.png,,no,
+    Coin,,m.png,,no,
+    Ship,seas,z.png,b.png,no,events
+    Cart,base,z.png,b.png,no,events
+    Wagon,base,z.png,,no,
+    Pearl,seas,m.png,,no,
+    """
+  pictures: List<(Str, Str)> = [
+    ("en/base/1x/z.png", "z"),
+    ("en/base/1x/m.png", "m"),
+    ("en/base/1x/b.png", "b"),
+    ("en/base/1x/spare.png", "spare"),
+    ("en/lone/1x/z.png", "z"),
+    ("en/lone/1x/m.png", "m"),
+  ]
+  with_own_game(rows, separate_editions, pictures, () => {
+    expect run_command(command) == CommandResult {
+      stdout: """
+        PASSED. Combinations missing: 0 of 9. Hidden decks failing: 0 of 1.
+
+        Hidden decks
+          events (2 cards) passes
+
+        Faces shared between expansions
+          m.png: Coin (every edition), Pearl (seas)
+          z.png: Ship (seas), Cart (base), Wagon (base)
+
+        Unused pictures
+          en/base/1x/spare.png
+
+        """,
+    }
+  })
+}
+
+test "a face isn't shared within an expansion, across editions or with a back" with scenarios {
+  rows = """
+    Cart,base,001.png,b.png,no,
+    Wagon,base,001.png,b.png,no,
+    Hermit,lone,001.png,,no,
+    Ship,seas,b.png,001.png,no,
+    """
+  pictures: List<(Str, Str)> = [
+    ("en/base/1x/001.png", "001"),
+    ("en/base/1x/b.png", "b"),
+    ("en/lone/1x/001.png", "001"),
+  ]
+  with_own_game(rows, separate_editions, pictures, () => {
+    expect run_command(command) == CommandResult {
+      stdout: "PASSED. Combinations missing: 0 of 7. Hidden decks failing: 0 of 0.\n",
     }
   })
 }
