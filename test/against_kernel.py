@@ -186,6 +186,8 @@ never_seen = {
     "isn't this language's own",
     "No picture can put",
     "would show in the wrong language",
+    "Faces shared between expansions",
+    "(every edition)",
     "Links into another language",
     "(hard links)",
     "Broken links",

@@ -80,6 +80,20 @@ def check_decks(game, results, lines):
         assert not views and sorted(listed) == sorted(expected)
 
 
+def check_shared_faces(game, results, lines):
+    """Cards are listed if they're played together, with one face and different expansions."""
+
+    def meet(a, b):
+        return any((a["card"], "face", *view) in results and (b["card"], "face", *view) in results for view in game.views)
+
+    expected = {}
+    for card in game.cards:
+        rivals = (other for other in game.cards if other["face"] == card["face"] and other["expansion"] != card["expansion"])
+        if any(meet(card, other) for other in rivals):
+            expected.setdefault(card["face"], []).append(f"{card['card']} ({card['expansion'] or 'every edition'})")
+    assert lines == [f"{face}: {', '.join(cards)}" for face, cards in expected.items()]
+
+
 def expected_notices(game):
     crossing, broken, outside, placeholders = [], [], [], []
     folders = [entry.name for entry in os.scandir("art") if entry.is_dir(follow_symlinks=False)]
@@ -169,6 +183,7 @@ def check(game, results, jobs, report):
     check_work(jobs, found.pop("Work list, by how many combinations each picture puts right", []))
     check_missing(game, results, found.pop("Missing combinations", []))
     check_decks(game, results, found.pop("Hidden decks", []))
+    check_shared_faces(game, results, found.pop("Faces shared between expansions", []))
     check_no_quiet_crossing(game, results, found.get("Links into another language", []))
     for title, expected in expected_notices(game).items():
         assert sorted(map(with_names_sorted, found.pop(title, []))) == sorted(expected), title
