@@ -38,6 +38,7 @@ can't pass a card wrongly.
 6. A picture that the game shows is never called unused.
 7. The survey changes nothing on the disk.
 8. No survey passes with a hidden deck that only one card names.
+9. When cards of different expansions have one face in the same edition, the report names them all.
 
 ## Other rules
 - A link that dangles or loops counts as absent, so the game falls back past it.
@@ -56,6 +57,11 @@ can't pass a card wrongly.
 - Failing that, it's refused if only one card in the whole list names some hidden deck, and the first
   such card is named. An edition may have just one card of a larger deck.
 - A deck's backs are compared within one language, edition and screen, and may differ between them.
+- A card's face is "shared between expansions" if some edition has both it and a card of a different
+  expansion with exactly the same `face`. A blank expansion differs from every named one. Backs and
+  the art folder play no part, and the notice is only in the report.
+- Each shared face has one line, with its cards in the card list's order. The lines are in that
+  order too, by the first card that each lists.
 - A symbolic link is "into another language" if it's in any top folder, or stands for a language's
   or a shared one, and ends in another that isn't shared. Notices alone don't fail a survey.
 - A work list count is what that picture puts right by itself, less what the lines above it do. It

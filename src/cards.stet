@@ -15,9 +15,7 @@ pub data Side {
   hidden_deck: Text? = none,  // only a back has one
 }
 
-pub fn Side.is_in(self, view: View) -> Bool {
-  if @expansion is some(expansion) { view.expansions.has(expansion) } else { true }
-}
+pub fn Side.is_in(self, view: View) -> Bool { view.includes(@expansion) }
 
 // Every column has to be there, or a misspelled heading would turn a rule off.
 data Row is csv.Csv {

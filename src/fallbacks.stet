@@ -13,6 +13,11 @@ pub data View {
   search: List<Size>,      // the folders to try, in order, as positions in `Fallbacks.folders`
 }
 
+// Whether it has the cards of this expansion. Those with none are in every edition.
+pub fn View.includes(self, expansion: Text?) -> Bool {
+  if expansion is some(name) { @expansions.has(name) } else { true }
+}
+
 pub data Fallbacks {
   languages: List<Text>,
   shared: List<Text>,   // top folders that belong to no language

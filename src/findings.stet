@@ -1,6 +1,7 @@
 // All that a survey found, which the report and the sheets are written from.
 import ./cards { Facing, PictureNames, Side }
 import ./decks { Deck, Digest }
+import ./faces
 import ./fallbacks { Fallbacks }
 import ./notices { Notices }
 import ./survey { Resolved }
@@ -12,6 +13,7 @@ pub data Findings {
   resolved: List<Resolved>,
   digests: Map<Text, Digest>,  // of the hidden decks' backs, by real path
   decks: List<Deck>,
+  shared_faces: List<Side>,
   notices: Notices,
   work: WorkList,
 }
@@ -53,6 +55,11 @@ pub fn gather<E>(
     every deck in result.decks {
       decks.is_judged_rightly(deck, result.resolved, fallbacks.views.size, result.digests)
     }
+  }
+
+  // Every face that's shared between expansions in some edition is noticed, and no other is.
+  claim if succeeds {
+    result.shared_faces == sides.filter(side => faces.is_shared(side, sides, fallbacks.views))
   }
 
   // No side passes with an empty file, or with text that may be in another language.
@@ -122,10 +129,19 @@ pub fn gather<E>(
 
   digests = Map.of(decks.back_files(resolved).keys(), file => (file, read_digest(file, digest_of)))
   hidden_decks = decks.check_all(resolved, fallbacks.views.size, digests)
+  shared_faces = faces.find_shared(sides, fallbacks.views)
   names = PictureNames(sides)
   noticed = notices.find(art, fallbacks, resolved, names)
   work_list = work.plan(art, fallbacks, resolved, Places(resolved, fallbacks.views, names))
-  Findings { fallbacks, resolved, digests, decks: hidden_decks, notices: noticed, work: work_list }
+  Findings {
+    fallbacks,
+    resolved,
+    digests,
+    decks: hidden_decks,
+    shared_faces,
+    notices: noticed,
+    work: work_list,
+  }
 }
 
 // A claim can't name the calls of a callback, so they go through this.

@@ -1,5 +1,6 @@
 // The survey's results, for people to read.
 import printf
+import ./cards { Side }
 import ./decks { Deck }
 import ./findings { Findings }
 import ./notices { Link, Notices }
@@ -12,6 +13,7 @@ pub fn text(found: Findings) -> Text {
     + section("Work list, by how many combinations each picture puts right", work_lines(found))
     + section("Missing combinations", found.resolved.flat_map(side => missing_lines(found, side)))
     + section("Hidden decks", found.decks.flat_map(deck => deck_lines(found, deck)))
+    + section("Faces shared between expansions", shared_face_lines(found.shared_faces))
     + section(
       "Links into another language",
       link_lines(notices.crossing_links)
@@ -138,6 +140,14 @@ fn back_lines(found: Findings, deck: Deck, view: Size) -> List<Text> {
   }
 
   cards_by_back.map((label, cards) => "{label}: {cards.join(", ")}")
+}
+
+// A line for each face, as in "001.png: Harbour (base), Kraken (seas)".
+fn shared_face_lines(faces: [Side]) -> List<Text> {
+  faces.group_by(face => face.picture).map((picture, sharing) => {
+    names = sharing.map(face => "{face.card} ({face.expansion else "every edition"})")
+    "{picture}: {names.join(", ")}"
+  })
 }
 
 fn unused_lines(notices: Notices) -> List<Text> {

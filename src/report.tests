@@ -72,13 +72,17 @@ test "a deck that fails shows which cards can be told apart" {
   rows = """
     A,,face.png,a.png,,events
     B,,face.png,b.png,,events
-    C,seas,face.png,odd.png,,events
-    D,seas,face.png,gone.png,,events
+    C,seas,sea.png,odd.png,,events
+    D,seas,sea.png,gone.png,,events
     E,,face.png,a.png,,loot
     F,,face.png,b.png,,loot
     """
   lines: List<Str> = [
-    "en/base/1x/face.png", "en/base/1x/a.png", "en/base/1x/b.png", "en/seas/1x/odd.png",
+    "en/base/1x/face.png",
+    "en/base/1x/a.png",
+    "en/base/1x/b.png",
+    "en/seas/1x/sea.png",
+    "en/seas/1x/odd.png",
   ]
   report = report_on(rows, lines)
   expect report.starts_with(
