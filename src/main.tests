@@ -36,6 +36,14 @@ const separate_editions = """
   }
   """
 
+const two_screens = """
+  \{
+    "languages": \{ "en": ["en"] },
+    "editions": \{ "classic": ["base"] },
+    "screens": \{ "phone": ["1x", "2x"], "desk": ["2x"] }
+  }
+  """
+
 // Starts with just these cards and pictures. Each picture is a path in the art folder and its
 // bytes.
 fn with_own_game(rows: Str, order: Str, pictures: [(Str, Str)], scene: fn()) {
@@ -227,6 +235,78 @@ test "a face isn't shared within an expansion, across editions or with a back" w
   with_own_game(rows, separate_editions, pictures, () => {
     expect run_command(command) == CommandResult {
       stdout: "PASSED. Combinations missing: 0 of 7. Hidden decks failing: 0 of 0.\n",
+    }
+  })
+}
+
+// Feast has a back for phones and one for desks. Storm, in the same deck, has neither.
+fn with_two_sizes_of_back(text_mark: Str, phone_back: Str, scene: fn()) {
+  rows = "Feast,base,f.png,fb.png,{text_mark},events\nStorm,base,s.png,sb.png,{text_mark},events"
+  pictures: List<(Str, Str)> = [
+    ("en/base/2x/f.png", "f"),
+    ("en/base/2x/s.png", "s"),
+    ("en/base/1x/fb.png", phone_back),
+    ("en/base/2x/fb.png", "large"),
+  ]
+  with_own_game(rows, two_screens, pictures, scene)
+}
+
+test "a job doesn't ask one picture to match two different backs" with scenarios {
+  with_two_sizes_of_back("no", "small", () => {
+    expect run_command(command) == CommandResult {
+      exit_code: 1,
+      stdout: """
+        FAILED. Combinations missing: 2 of 8. Hidden decks failing: 1 of 1.
+
+        Work list, by how many combinations each picture puts right
+          2  en/base/2x/sb.png  (back of Storm)
+               no one picture can match all the other backs in events
+
+        Missing combinations
+          Storm, back: no folder has sb.png
+            in en: classic/phone, classic/desk
+
+        Hidden decks
+          events (2 cards) FAILS
+            in en: classic/phone
+              en/base/1x/fb.png: Feast
+              no back: Storm
+            in en: classic/desk
+              en/base/2x/fb.png: Feast
+              no back: Storm
+
+        """,
+    }
+  })
+}
+
+test "a job does ask one picture to match two files with the same bytes" with scenarios {
+  with_two_sizes_of_back("no", "large", () => {
+    expect run_command("{command} --print work") == CommandResult {
+      exit_code: 1,
+      stdout: """
+        puts_right,picture,for,caution
+        2,en/base/2x/sb.png,back of Storm,must be the same bytes as the other backs in events
+
+        """,
+    }
+  })
+}
+
+test "a job's caution goes by the backs in the settings that it counts" with scenarios {
+  with_two_sizes_of_back("back", "small", () => {
+    write_file("order.json", two_screens.replace(`["en"]`, `["en"], "de": ["de"]`))
+    write_file("art/de/base/2x/f.png", "f")
+    write_file("art/de/base/2x/s.png", "s")
+    write_file("art/de/base/2x/fb.png", "gross")
+    expect run_command("{command} --print work") == CommandResult {
+      exit_code: 1,
+      stdout: """
+        puts_right,picture,for,caution
+        2,de/base/2x/sb.png,back of Storm,must be the same bytes as the other backs in events
+        2,en/base/2x/sb.png,back of Storm,no one picture can match all the other backs in events
+
+        """,
     }
   })
 }
