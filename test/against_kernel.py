@@ -81,6 +81,20 @@ def supplied(places):
         yield
 
 
+def check_deck_cautions(game, results, job, fixed):
+    """A job asks to match a deck's backs just if one picture could, wherever the job counts one."""
+    deck_of = {card["card"]: card["hidden_deck"] for card in game.cards}
+    backs = model.deck_backs(game, results)
+    to_match = {}
+    for card, side, *view in (key for key in results if key in fixed):
+        if side == "back" and deck_of[card]:
+            to_match.setdefault(deck_of[card], set()).update(backs[deck_of[card]][tuple(view)].keys() - {None})
+    assert [caution for caution in job["caution"].split("; ") if "other backs" in caution] == [
+        f"{'no one picture can match all' if len(contents) > 1 else 'must be the same bytes as'} the other backs in {deck}"
+        for deck, contents in to_match.items()
+    ]
+
+
 def check_work(game, results, jobs):
     """Tries a picture in every place, to see what it would really put right."""
     wanted = model.combinations(game)
@@ -106,6 +120,7 @@ def check_work(game, results, jobs):
         assert ("delete the link first" in job["caution"]) == is_link
         fixed = fixes[job["picture"]] & missing
         assert int(job["puts_right"]) == len(fixed) == max(len(keys & missing) for keys in fixes.values())
+        check_deck_cautions(game, results, job, fixed)
         missing -= fixed
         purposes = (purpose.split(" of ") for purpose in job["for"].split("; "))
         named = [(card, side) for side, cards in purposes for card in cards.split(", ")]
@@ -185,6 +200,8 @@ never_seen = {
     "leads out of the art folder",
     "isn't this language's own",
     "No picture can put",
+    "must be the same bytes",
+    "no one picture can match",
     "would show in the wrong language",
     "Faces shared between expansions",
     "(every edition)",

@@ -38,6 +38,17 @@ class Game:
         # No fallback order names store/.
         tops = languages + self.shared + ["store"]
         self.places = ["/".join(names) for names in itertools.product(tops, expansions, resolutions, pictures)]
+        if rng.random() < 0.5:
+            self.add_undrawn_back(rng)
+
+    def add_undrawn_back(self, rng):
+        """Adds cards to the hidden decks, with a new back that's drawn in few places or none."""
+        for number in range(rng.randint(1, 3)):
+            card = random_card(rng, f"N{number}", self.in_play, self.pictures)
+            deck = rng.choice([other["hidden_deck"] for other in self.cards])
+            self.cards.insert(rng.randint(0, len(self.cards)), {**card, "back": "new.png", "hidden_deck": deck})
+        drawn = some_of(rng, self.places, least=0, most=2)
+        self.places += ["/".join([*place.split("/")[:3], "new.png"]) for place in drawn]
 
     def add_partner(self, rng, card):
         """Adds another card to this one's hidden deck."""

@@ -93,8 +93,8 @@ def lone_cards(game):
     return [card for card in game.cards if card["hidden_deck"] and decks.count(card["hidden_deck"]) == 1]
 
 
-def deck_failures(game, results):
-    """Maps each deck to the views that it fails in, and those to its cards by their backs' bytes."""
+def deck_backs(game, results):
+    """Maps each deck to its views, and those to its cards by their backs' bytes, or by None."""
     decks = {card["hidden_deck"]: {} for card in game.cards if card["hidden_deck"]}
     deck_of = {card["card"]: card["hidden_deck"] for card in game.cards}
     for (card, side, *view), (result, _, path) in results.items():
@@ -104,7 +104,12 @@ def deck_failures(game, results):
                 with open("art/" + path) as file:
                     contents = file.read()
             decks[deck_of[card]].setdefault(tuple(view), {}).setdefault(contents, []).append(card)
+    return decks
+
+
+def deck_failures(game, results):
+    """Keeps just the views that each deck fails in."""
     return {
         deck: {view: backs for view, backs in views.items() if len(backs) > 1 or None in backs}
-        for deck, views in decks.items()
+        for deck, views in deck_backs(game, results).items()
     }
