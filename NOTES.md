@@ -4,6 +4,10 @@
 SPEC.md is a short brief. Where it can be read in two ways, the survey mostly takes the one that
 can't pass a card wrongly.
 
+- **What should a job say if its picture is a back in two decks, whose other backs differ?** Taken
+  as what the ticket spells out: each deck is judged by itself. So if events has only red backs and
+  loot only blue ones, the job says that it must be the same bytes as each, and no picture can be.
+  That falls short of rule 10. A further caution could say that the decks need separate pictures.
 - **Does the game fall back past an empty placeholder?** Taken as no. It falls back "when one is
   absent", so it stops at the first name that's there. If that's a placeholder, or the wrong
   language, the combination is missing even though a good picture comes later.
@@ -39,6 +43,8 @@ can't pass a card wrongly.
 7. The survey changes nothing on the disk.
 8. No survey passes with a hidden deck that only one card names.
 9. When cards of different expansions have one face in the same edition, the report names them all.
+10. No job tells an artist to match several different backs with one picture. Today that holds for
+    each deck by itself: see the open question.
 
 ## Other rules
 - A link that dangles or loops counts as absent, so the game falls back past it.
@@ -71,6 +77,9 @@ can't pass a card wrongly.
   picture could put right is left over until that's mended.
 - Between equal counts, the picture that spoils the fewest combinations comes first, then the one
   that's earliest in the fallback orders, and then the first by name.
+- A job has a caution for each hidden deck that its count includes a back of. It goes by the backs
+  that the deck's cards pass with today, in just the settings where the count includes one. If those
+  aren't all the same bytes, it says that no one picture can match them. Otherwise it asks for a match.
 - A job warns if it replaces a symbolic link, or a file with another name anywhere on the disk.
 - A job warns if another language's text would fall back to it. The next survey lists the remedy.
 - If any folder can't be listed, or a hidden deck's back can't be read or is seen to change, the

@@ -4,13 +4,41 @@ import ./survey { Outcome, Resolved }
 // The SHA-256 of a file's bytes.
 pub type Digest = [u8; 32]
 
+// Which pictures have the same bytes as all of some backs.
+pub type Match = any_picture | only(Digest) | no_picture
+
+pub spec fn Match.admits(self, picture: Digest) -> Bool {
+  self is :any_picture or (self is :only(digest) and digest == picture)
+}
+
+fn Match.narrowed_by(self, other: Match) -> Match {
+  claim every picture: Digest {
+    result.admits(picture) == (@admits(picture) and other.admits(picture))
+  }
+
+  if self is :any_picture { return other }
+  if other is :any_picture or other == self { self } else { :no_picture }
+}
+
 pub data Deck {
   name: Text,
   backs: List<Size>,     // positions in the list of resolved sides
   fails_in: List<Bool>,  // for each view
+  matches: List<Match>,  // for each view, with the backs that the cards pass with there
 }
 
 pub fn Deck.passes(self) -> Bool { not @fails_in.has(true) }
+
+// Which pictures would match every back that the deck's cards pass with in these views.
+pub fn Deck.match_in(self, views: [Size]) -> Match {
+  claim every picture: Digest {
+    result.admits(picture) == every view in views { @matches[view].admits(picture) }
+  }
+
+  var found = Match.any_picture
+  for view in views { found = found.narrowed_by(@matches[view]) }
+  found
+}
 
 // The files whose digests `check_all` needs.
 pub fn back_files(resolved: [Resolved]) -> Set<Text> {
@@ -41,6 +69,7 @@ pub fn check_all(resolved: [Resolved], view_count: Size, digests: Map<Text, Dige
 
   claim every deck in result { deck == check(deck.name, resolved, view_count, digests) }
   claim every deck in result { is_judged_rightly(deck, resolved, view_count, digests) }
+  claim every deck in result { is_matched_rightly(deck, resolved, view_count, digests) }
 
   var checked = List<Deck>()
   for back in resolved {
@@ -56,6 +85,7 @@ fn check(name: Str, resolved: [Resolved], view_count: Size, digests: Map<Text, D
   require resolved.all(back => back.outcomes.size == view_count)
 
   claim result.name == name and is_judged_rightly(result, resolved, view_count, digests)
+  claim is_matched_rightly(result, resolved, view_count, digests)
 
   var backs = List<Size>()
   for at, back in resolved {
@@ -67,7 +97,29 @@ fn check(name: Str, resolved: [Resolved], view_count: Size, digests: Map<Text, D
   }
 
   fails_in = List.filled_by(view_count, view => not is_uniform(resolved, backs, view, digests))
-  Deck { name, backs, fails_in }
+  matches = List.filled_by(view_count, view => match_backs(resolved, backs, view, digests))
+  Deck { name, backs, fails_in, matches }
+}
+
+fn match_backs(
+  resolved: [Resolved],
+  backs: [Size],
+  view: Size,
+  digests: Map<Text, Digest>,
+) -> Match {
+  require backs.all(back => back < resolved.size and view < resolved[back].outcomes.size)
+  claim every picture: Digest {
+    result.admits(picture) == every back in backs { fits(picture, resolved[back], view, digests) }
+  }
+
+  var found = Match.any_picture
+  for back in backs {
+    if resolved[back].outcomes[view] is some(:picture(_, file)) {
+      found = found.narrowed_by(:only(digests[file]))
+    }
+  }
+
+  found
 }
 
 fn is_uniform(resolved: [Resolved], backs: [Size], view: Size, digests: Map<Text, Digest>) -> Bool {
@@ -126,4 +178,29 @@ pub spec fn look_alike(a: Outcome?, b: Outcome?, digests: Map<Text, Digest>) -> 
       and b is some(:picture(_, file_b))
       and digests.has(file_a)
       and digests.get(file_a) == digests.get(file_b))
+}
+
+// A picture matches a deck in a view exactly when it fits each of the deck's backs there.
+pub spec fn is_matched_rightly(
+  deck: Deck,
+  resolved: [Resolved],
+  view_count: Size,
+  digests: Map<Text, Digest>,
+) -> Bool {
+  deck.matches.size == view_count and every view, found in deck.matches {
+    every picture: Digest {
+      found.admits(picture) == every back in resolved {
+        if back.side.hidden_deck == deck.name { fits(picture, back, view, digests) }
+      }
+    }
+  }
+}
+
+// Whether a picture has the bytes of the back that this card passes with, if it passes with one.
+spec fn fits(picture: Digest, back: Resolved, view: Int, digests: Map<Text, Digest>) -> Bool {
+  if back.outcomes.get(view) is some(some(:picture(_, file))) {
+    digests.get(file) == picture
+  } else {
+    true
+  }
 }

@@ -54,6 +54,7 @@ pub fn gather<E>(
   claim if succeeds {
     every deck in result.decks {
       decks.is_judged_rightly(deck, result.resolved, fallbacks.views.size, result.digests)
+        and decks.is_matched_rightly(deck, result.resolved, fallbacks.views.size, result.digests)
     }
   }
 
@@ -159,7 +160,7 @@ pub fn Findings.passes(self) -> Bool {
 // Says what a job's picture is for, as in "face of Storm".
 pub fn Findings.purpose(self, job: Job) -> Text {
   var cards_by_facing = Map<Facing, List<Text>>()
-  for at in job.sides {
+  for at, _ in job.views_by_side {
     side = @resolved[at].side
     cards_by_facing.get_or_insert(side.facing, []).push(side.card)
   }
@@ -178,9 +179,18 @@ pub fn Findings.cautions(self, job: Job) -> List<Text> {
     cautions.push("it's a hard link: if this name is the rightful one, replace only the others")
   }
 
-  for at in job.sides {
-    deck = @resolved[at].side.hidden_deck else continue
-    cautions.push_unique("must be the same bytes as the other backs in {deck}")
+  var views_by_deck = Map<Text, List<Size>>()
+  for at, views in job.views_by_side {
+    name = @resolved[at].side.hidden_deck else continue
+    views_by_deck.get_or_insert(name, []).extend(views)
+  }
+
+  for name, views in views_by_deck {
+    deck = @decks.first_where(deck => deck.name == name) else panic("every deck is checked")
+    cautions.push(match deck.match_in(views) {
+      :any_picture | :only(_) => "must be the same bytes as the other backs in {name}"
+      :no_picture => "no one picture can match all the other backs in {name}"
+    })
   }
 
   if job.spoils > 0 {

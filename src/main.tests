@@ -311,6 +311,21 @@ test "a job's caution goes by the backs in the settings that it counts" with sce
   })
 }
 
+test "a job's caution leaves out the settings that an earlier job counts" with scenarios {
+  with_two_sizes_of_back("no", "small", () => {
+    // The second picture would do for phones too, where Feast has the small back.
+    write_file("order.json", two_screens.replace(`"desk"`, `"watch": ["1x"], "desk"`))
+    write_file("art/en/base/1x/f.png", "f")
+    write_file("art/en/base/1x/s.png", "s")
+    expect run_command("{command} --print work").stdout == """
+      puts_right,picture,for,caution
+      2,en/base/1x/sb.png,back of Storm,must be the same bytes as the other backs in events
+      1,en/base/2x/sb.png,back of Storm,must be the same bytes as the other backs in events
+
+      """
+  })
+}
+
 test "input that can't be read or understood is named" with scenarios {
   with_game(() => {
     expect run_command("x order.json art") == refusal("x: no such file or folder")

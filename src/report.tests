@@ -122,6 +122,40 @@ test "the work list says what each picture is for, and what to beware of" {
     """)
 }
 
+test "each deck that a job is for has its own caution" {
+  rows = """
+    A,,face.png,a.png,,events
+    B,,face.png,odd.png,,events
+    C,,face.png,new.png,,events
+    D,,face.png,a.png,,loot
+    E,,face.png,new.png,,loot
+    """
+  expect report_on(rows, ["en/base/1x/face.png", "en/base/1x/a.png", "en/base/1x/odd.png"])
+    .contains("""
+        8  common/base/1x/new.png  (back of C, E)
+             no one picture can match all the other backs in events
+             must be the same bytes as the other backs in loot
+
+      """)
+}
+
+// NOTES.md asks the owner about this.
+test "a job's decks aren't compared with each other" {
+  rows = """
+    A,,face.png,a.png,,events
+    B,,face.png,new.png,,events
+    C,,face.png,odd.png,,loot
+    D,,face.png,new.png,,loot
+    """
+  lines: List<Str> = ["en/base/1x/face.png", "en/base/1x/a.png", "en/base/1x/odd.png"]
+  expect report_on(rows, lines).contains("""
+      8  common/base/1x/new.png  (back of B, D)
+           must be the same bytes as the other backs in events
+           must be the same bytes as the other backs in loot
+
+    """)
+}
+
 test "the work list can't tell which of two hard links is wrong, and says so" {
   report = report_on("A,,a.png,,yes,", ["en/base/1x/a.png", "de/base/1x/a.png = en/base/1x/a.png"])
   expect report.count("if this name is the rightful one, replace only the others") == 2

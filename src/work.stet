@@ -13,9 +13,11 @@ pub type LinkKind = symbolic | hard | hard_across_folders
 pub data Job {
   path: Text,           // where to save the picture, in place of any file or link that's there
   puts_right: Size,     // leaves out the combinations that an earlier job would put right too
-  sides: List<Size>,    // whose combinations those are, as positions in the list of resolved sides
   replaces: LinkKind?,  // Writing through a link would change another picture.
   spoils: Size = 0,     // other languages' combinations with text that would fall back to it
+
+  // The combinations that `puts_right` counts, as positions among the resolved sides and the views.
+  views_by_side: Map<Size, List<Size>>,
 }
 
 pub data WorkList {
@@ -26,6 +28,7 @@ pub data WorkList {
 // What one combination asks of a new picture.
 type Need {
   side: Size,
+  view: Size,
   language: Text?,    // none if it has no text, so that any language will do
   spots: List<Size>,  // in the order that the game reaches them, up to where it stops today
 }
@@ -202,9 +205,9 @@ pub fn plan(art: Tree, fallbacks: Fallbacks, resolved: [Resolved], places: Place
   jobs = picks.map(pick => Job {
     path: needs.paths[pick.spot],
     puts_right: pick.fixed.size,
-    sides: Set.of(pick.fixed.map(need => needs.missing[need].side)).keys(),
     replaces: link_at(art, needs.paths[pick.spot]),
     spoils: spoiled.get(pick.spot) else 0,
+    views_by_side: views_by_side(needs.missing, pick.fixed),
   })
 
   list = WorkList { jobs, left_over: is_right.count(right => not right) }
@@ -287,6 +290,12 @@ fn pick_best_first(spots: [Spot], need_count: Size) -> (List<Pick>, List<Bool>) 
   (picks, is_right)
 }
 
+fn views_by_side(needs: [Need], fixed: [Size]) -> Map<Size, List<Size>> {
+  var views = Map<Size, List<Size>>()
+  for at in fixed { views.get_or_insert(needs[at].side, []).push(needs[at].view) }
+  views
+}
+
 fn link_at(art: Tree, path: Str) -> LinkKind? {
   match art.nodes.get(path) {
     some(:link(_)) => :symbolic
@@ -330,7 +339,7 @@ fn find_needs(fallbacks: Fallbacks, resolved: [Resolved], places: Places) -> Nee
 
       language = if found.side.has_text { some(view.language) } else { none }
       spots = spots_reached(view.search, found.lookups, spots_by_folder)
-      need = Need { side, language, spots }
+      need = Need { side, view: at, language, spots }
       proof one_more_need(numbering, places, spots_by_folder, need, Combination { found, view })
       if is_missing { missing.push(need) } else { at_risk.push(need) }
     }
