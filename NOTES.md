@@ -1,37 +1,10 @@
 # Notes
 
 ## Open questions about the spec
-SPEC.md is a short brief. Where it can be read in two ways, the survey mostly takes the one that
-can't pass a card wrongly.
-
 - **What should a job say if its picture is a back in two decks, whose other backs differ?** Taken
   as what the ticket spells out: each deck is judged by itself. So if events has only red backs and
   loot only blue ones, the job says that it must be the same bytes as each, and no picture can be.
   That falls short of rule 10. A further caution could say that the decks need separate pictures.
-- **Does the game fall back past an empty placeholder?** Taken as no. It falls back "when one is
-  absent", so it stops at the first name that's there. If that's a placeholder, or the wrong
-  language, the combination is missing even though a good picture comes later.
-- **May a side with text use a shared picture?** Taken as no, since nobody can tell what language
-  its words are in. It needs a file in its own language's folder.
-- **Is a regional variant, such as de-AT beside de, another language?** Taken as yes.
-- **Whose picture is a file that's hard-linked into two languages?** The disk doesn't say, so it
-  passes in neither. The work list asks for both, though replacing one would put both right.
-- **Is a plain copy of another language's picture that language's?** Taken as no, since two
-  languages can have the same words. A separate file in de/ counts as German. So does one that's
-  hard-linked to a name outside the art folder, even if en/ links out to that name. Refusing those
-  would fail all text in a folder that's backed up by hard links.
-- **May a language's folder be a link, as in de -> de-v2?** Taken as no. de-v2 may be another
-  language, so German text is missing until the link is replaced by the folder.
-- **What's unused, while a combination's search stops at a link out of the art folder?** Taken as
-  nothing, and the report says that it can't tell. That link may dangle or lead back in, so the game
-  could be showing any picture.
-- **How do editions relate to expansions?** An edition is a list of expansion folders. It has the
-  cards of those expansions, and looks for every card's pictures in all of them, in order. So if two
-  expansions each have a 001.png, both cards pass with the first. The alternative is to look in a
-  card's own expansion first.
-- **Should the work list ask for what a failing deck needs?** Taken as no: it asks only for missing
-  pictures. If a deck's backs come in 1x and 2x and one card has neither, it may ask for just the 2x,
-  and the deck then fails on phones with nothing left on the list.
 
 ## Rules that must always hold
 1. A card marked as bearing text never passes with another language's picture, even through a link.
@@ -47,6 +20,19 @@ can't pass a card wrongly.
     each deck by itself: see the open question.
 
 ## Other rules
+- An edition is a list of expansion folders. It has the cards of those expansions, and looks for
+  every card's pictures in all of them, in order. So if two expansions each have a 001.png, both
+  cards pass with the first.
+- The game stops at the first name that's there. If that's a placeholder, or the wrong language, the
+  combination is missing even though a good picture comes later.
+- A side with text needs a file in its own language's folder, so a shared picture won't do.
+- A regional variant, such as de-AT beside de, is another language.
+- A file that's hard-linked into two languages passes for text in neither. The work list asks for
+  both, though replacing one would put both right.
+- A separate file in de/ counts as German, even if it's a copy of the English one. So does one that's
+  hard-linked to a name outside the art folder, even if en/ links out to that name.
+- If a language's folder is a link, as in de -> de-v2, its text is missing until the link is replaced
+  by the folder.
 - A link that dangles or loops counts as absent, so the game falls back past it.
 - A folder, pipe or device with a picture's name stops the search, and the combination is missing.
 - So does a link that leaves the art folder, since what's out there isn't surveyed. An absolute link
@@ -58,10 +44,12 @@ can't pass a card wrongly.
 - Only a name with a usual picture's extension, or one from the card list, can be called unused or
   a placeholder.
 - A picture that the game shows in the wrong language still counts as used.
+- While a combination's search stops at a link out of the art folder, nothing is called unused, and
+  the report says that it can't tell.
 - A card list is refused if two decks' names differ only in capitals, spacing, invisible marks or
   how an accent is encoded.
-- Failing that, it's refused if only one card in the whole list names some hidden deck, and the first
-  such card is named. An edition may have just one card of a larger deck.
+- If it has no other mistake, a card list is refused if only one of its cards names some hidden deck,
+  and the first such card is named. An edition may have just one card of a larger deck.
 - A deck's backs are compared within one language, edition and screen, and may differ between them.
 - A card's face is "shared between expansions" if some edition has both it and a card of a different
   expansion with exactly the same `face`. A blank expansion differs from every named one. Backs and
@@ -70,11 +58,15 @@ can't pass a card wrongly.
   order too, by the first card that each lists.
 - A symbolic link is "into another language" if it's in any top folder, or stands for a language's
   or a shared one, and ends in another that isn't shared. Notices alone don't fail a survey.
+- The work list asks only for missing pictures, and not for what a failing deck needs. If a deck's
+  backs come in 1x and 2x and one card has neither, it may ask for just the 2x, and the deck then
+  fails on phones with nothing left on the list.
 - A work list count is what that picture puts right by itself, less what the lines above it do. It
   leaves out the other names of a hard link that it replaces.
 - No picture is asked for in place of a folder or a link to one. Nor is one whose new folder would
-  stop a search that falls back today, as when a card's broken link leads there. What only such a
-  picture could put right is left over until that's mended.
+  stop a search that falls back today, as when a card's broken link leads there. That rules the
+  folder out for every card's jobs, and what only such a picture could put right is left over until
+  that's mended.
 - Between equal counts, the picture that spoils the fewest combinations comes first, then the one
   that's earliest in the fallback orders, and then the first by name.
 - A job has a caution for each hidden deck that its count includes a back of. It goes by the backs
