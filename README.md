@@ -2,7 +2,8 @@
 
 Works out which picture each card of a digital board game gets in every language, edition and
 screen size. It lists what's missing, checks the backs of hidden decks, notices links into another
-language, empty placeholders and unused pictures, and gives artists a work list.
+language, empty placeholders, unused pictures and faces that are shared between expansions, and
+gives artists a work list.
 
     stet release -o out/card-art
     out/card-art example/cards.csv example/fallbacks.json example/art
@@ -36,7 +37,7 @@ columns may have the same heading.
 | `expansion` | the expansion that it belongs to, or blank if it's in every edition |
 | `face`, `back` | the pictures' file names. `back` may be blank |
 | `text` | which sides bear text: `face`, `back`, `yes` for both, or `no` or blank |
-| `hidden_deck` | the name of its hidden deck, or blank |
+| `hidden_deck` | the name of its hidden deck, or blank. A deck that only one card names is refused |
 
 **The fallback order** gives the folders that the game tries for each name, best first:
 
@@ -52,6 +53,15 @@ The game tries every resolution before the next expansion, and every expansion b
 language. That's `"priority": ["language", "edition", "screen"]`, which you can add and reorder.
 NOTES.md has the finer rules.
 
+## What it can't tell you
+- A deck's name that's misspelled in the same way on two or more cards still makes a separate deck.
+  Check the names under `Hidden decks`.
+- The survey can't tell whether a shared face is meant, as in a reprint. It names the cards under
+  `Faces shared between expansions`, and they still pass.
+- An empty work list doesn't mean that the decks pass, since it asks only for missing pictures.
+- A job's cautions take each deck by itself. If its picture is a back in two decks whose other backs
+  differ, it asks for a match with each, and doesn't say that no picture can be both.
+
 ## How sure it is
 The proofs start from the cards and the fallback order as they were read, and from the listing of
 the art folder. They end at the findings that get printed, and the exit code. Most are claims of
@@ -62,16 +72,19 @@ the art folder. They end at the findings that get printed, and the exit code. Mo
 | Each side of each card has exactly one outcome, a picture or "missing", in each language, edition and screen that has the card. It comes from the first folder in the search where the name leads to something. A picture is always a regular file that isn't empty. With no link on the way, a picture or a placeholder is always found, and an absent name leads to nothing. | Putting the search in order, joining a folder and a picture's name, and where a symbolic link leads. |
 | A side with text passes with that picture exactly when all of the file's names in the art folder, hard links included, are in its own language's folder. A side without text always does. | Which file a symbolic link leads to. |
 | A hidden deck passes exactly when, in each of those settings, its cards all have backs with one digest. Each digest was asked for by that back's own file. | Reading the file and taking its SHA-256. |
+| No survey is made, so none passes, with a hidden deck that only one card names. | Reading each card's deck from the CSV, which card the refusal names, and that other lists are accepted. |
+| A card is noticed for its face exactly when some edition has both it and a card of a different expansion with that face. | Putting those cards into the report's lines. |
 | The survey passes exactly when nothing is missing and no deck fails. Once its command line is accepted, the program exits with 0 only if it passes, and with 1 only if it doesn't. | Choosing between 2 and 3 when something goes wrong. |
 | A file that a combination stops at is never called unused, even if it's in the wrong language. Nothing is, while a search stops at a link out of the art folder. | That the links on the way to that file are all found, so that they aren't called unused either. |
 | Every empty picture is noticed, even behind a link. So is every symbolic link that breaks, leaves the art folder, or leads from inside one top folder to something inside another that isn't shared. | Where those links lead, the notices of hard links and of links such as de -> en, and which other names than the cards' own are pictures. |
 | Each count on the work list is the number of missing combinations that would reach that picture first and could use it, less those of the lines above. None is 0, and no other picture that may be asked for would do better in its turn. What's left over is just what no such picture can put right. | Where a new file would be reached through a link, which new folders would stop a search, the order of equal counts, the cards that a job names, and its warnings. |
+| In any group of settings, a digest matches a deck exactly when it's that of every back that the deck's cards pass with there. | Which settings a job's caution asks about, and choosing its words from the answer. |
 
 The compiler checks that the program only reads files. At run time it can read only the three paths
 that it's given, and it checks that a back is still the file that was listed as it hashes it.
 Nothing is proved about panics, time or memory.
 
-Reading the inputs, listing the folder and all that's printed are only tested.
+Listing the folder, all that's printed and the rest of reading the inputs are only tested.
 test/against_kernel.py builds random games on the real disk, each with its own languages, editions,
 screens, decks and links. It compares each section of the report, and both sheets, with a model that
 leaves the links to Linux. It also supplies each picture to check the counts, and deletes the unused
