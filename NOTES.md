@@ -1,10 +1,16 @@
 # Notes
 
 ## Open questions about the spec
-- **What should a job say if its picture is a back in two decks, whose other backs differ?** Taken
-  as what the ticket spells out: each deck is judged by itself. So if events has only red backs and
-  loot only blue ones, the job says that it must be the same bytes as each, and no picture can be.
-  That falls short of rule 10. A further caution could say that the decks need separate pictures.
+- **Should a job that replaces a symbolic link to a copy say `still a copy of`?** Taken as no. The
+  ticket gives that caution to a job that replaces the file, and this one leaves the file as it is.
+  It says to delete the link, and `Missing combinations` names the original.
+- **What if a source's folder is itself a link, as in en -> en-v2?** Taken as a link that isn't
+  followed, so no copy of its pictures is found. The survey still fails, since that source's own text
+  is missing until the link is replaced by the folder.
+- **What should a job say if matching its deck would make it a copy?** That happens when a back with
+  text shares a deck with a wordless one that has a source's bytes. The ticket takes each new picture
+  to be unlike any other, so the job still asks for the match, and the next survey calls the result
+  untranslated unless `back_same_in` allows it.
 
 ## Rules that must always hold
 1. A card marked as bearing text never passes with another language's picture, even through a link.
@@ -16,8 +22,8 @@
 7. The survey changes nothing on the disk.
 8. No survey passes with a hidden deck that only one card names.
 9. When cards of different expansions have one face in the same edition, the report names them all.
-10. No job tells an artist to match several different backs with one picture. Today that holds for
-    each deck by itself: see the open question.
+10. No job tells an artist to match several different backs with one picture, even across decks.
+11. A side with text never passes with a copy of a source's picture, unless the card list allows it.
 
 ## Other rules
 - An edition is a list of expansion folders. It has the cards of those expansions, and looks for
@@ -29,8 +35,20 @@
 - A regional variant, such as de-AT beside de, is another language.
 - A file that's hard-linked into two languages passes for text in neither. The work list asks for
   both, though replacing one would put both right.
-- A separate file in de/ counts as German, even if it's a copy of the English one. So does one that's
-  hard-linked to a name outside the art folder, even if en/ links out to that name.
+- A separate file in de/ counts as German, unless it's a copy of a file in one of German's sources.
+  So does one that's hard-linked to a name outside the art folder, even if en/ links out to that name.
+- A copy has the same bytes as any regular file at any depth in a source's folder, whether or not
+  that's used or named like a picture. Links in that folder aren't followed.
+- Only a side that would otherwise pass is untranslated. The search stops at the copy, and a back
+  that's untranslated fails its deck.
+- A copy's original is in the furthest source that has its bytes, and is the first such path in byte
+  order. An original that the game never shows is still called unused.
+- To find copies, a side's file is opened only if a source that it may not match has files of the
+  same size. Then all of those are needed too, even if the first one matches.
+- `translated_from` is refused if it has a name that isn't a language, or makes a language one of
+  its own sources.
+- `face_same_in` and `back_same_in` are refused if an entry isn't a language, or is for a side that
+  has no text or isn't there. Listing a language that has no source is allowed, and changes nothing.
 - If a language's folder is a link, as in de -> de-v2, its text is missing until the link is replaced
   by the folder.
 - A link that dangles or loops counts as absent, so the game falls back past it.
@@ -40,10 +58,10 @@
 - A file that's directly in the art folder belongs to no language, whatever it's called.
 - Names match exactly, capitals included. A picture's name may have subfolders, but no `..`.
 - A placeholder is a picture of 0 bytes, or a link to an empty file. Nothing checks that other
-  pictures can be decoded, or opens any but a hidden deck's backs.
+  pictures can be decoded, or opens any but a hidden deck's backs and what's needed to find copies.
 - Only a name with a usual picture's extension, or one from the card list, can be called unused or
   a placeholder.
-- A picture that the game shows in the wrong language still counts as used.
+- A picture that the game shows in the wrong language, or untranslated, still counts as used.
 - While a combination's search stops at a link out of the art folder, nothing is called unused, and
   the report says that it can't tell.
 - A card list is refused if two decks' names differ only in capitals, spacing, invisible marks or
@@ -62,7 +80,8 @@
   backs come in 1x and 2x and one card has neither, it may ask for just the 2x, and the deck then
   fails on phones with nothing left on the list.
 - A work list count is what that picture puts right by itself, less what the lines above it do. It
-  leaves out the other names of a hard link that it replaces.
+  leaves out the other names of a hard link that it replaces, and the copies of an original that it
+  replaces. Each new picture is taken to be unlike any other.
 - No picture is asked for in place of a folder or a link to one. Nor is one whose new folder would
   stop a search that falls back today, as when a card's broken link leads there. That rules the
   folder out for every card's jobs, and what only such a picture could put right is left over until
@@ -72,10 +91,16 @@
 - A job has a caution for each hidden deck that its count includes a back of. It goes by the backs
   that the deck's cards pass with today, in just the settings where the count includes one. If those
   aren't all the same bytes, it says that no one picture can match them. Otherwise it asks for a match.
+- If a job would ask for a match with several decks, and the backs that those requests go by aren't
+  all the same bytes, one caution stands for them all, where the first stood. It says that each deck
+  needs a separate picture, and names them all, even one that has no back to go by yet.
+- A job that replaces a file that's untranslated in some combination first says what it's a copy of.
 - A job warns if it replaces a symbolic link, or a file with another name anywhere on the disk.
 - A job warns if another language's text would fall back to it. The next survey lists the remedy.
-- If any folder can't be listed, or a hidden deck's back can't be read or is seen to change, the
-  survey stops with 2 and gives no verdict.
+- Under `Translations`, a side with text is done if it passes in every edition and screen that has it
+  in that language, and still copied if it's untranslated in any.
+- If any folder can't be listed, or a hidden deck's back or a file that's needed to find copies can't
+  be read or is seen to change, the survey stops with 2 and gives no verdict.
 - A CSV cell that a spreadsheet would run as a formula gets a `'` in front.
 - The report shows a name's control characters, and bytes that aren't UTF-8, as U+FFFD. The sheets
   keep control characters, and write such a byte as a private-use character.
