@@ -59,8 +59,6 @@ NOTES.md has the finer rules.
 - The survey can't tell whether a shared face is meant, as in a reprint. It names the cards under
   `Faces shared between expansions`, and they still pass.
 - An empty work list doesn't mean that the decks pass, since it asks only for missing pictures.
-- A job's cautions take each deck by itself. If its picture is a back in two decks whose other backs
-  differ, it asks for a match with each, and doesn't say that no picture can be both.
 
 ## How sure it is
 The proofs start from the cards and the fallback order as they were read, and from the listing of

@@ -40,6 +40,35 @@ pub fn Deck.match_in(self, views: [Size]) -> Match {
   found
 }
 
+// What to tell an artist about the decks that one new picture is a back in.
+pub type Advice =
+  | must_match(deck: Text)
+  | cannot_match(deck: Text)
+  | needs_separate(decks: List<Text>)
+
+// `matches` says which pictures would do for each deck. The advice keeps its order.
+pub fn advise(matches: Map<Text, Match>) -> List<Advice> {
+  var matchable = List<Text>(), together = Match.any_picture
+  for deck, found in matches {
+    if found is :no_picture { continue }
+    matchable.push(deck)
+    together = together.narrowed_by(found)
+  }
+
+  var advice = List<Advice>()
+  for deck, found in matches {
+    if found is :no_picture {
+      advice.push(:cannot_match(deck))
+    } else if together is not :no_picture {
+      advice.push(:must_match(deck))
+    } else if deck == matchable[0] {
+      advice.push(:needs_separate(matchable))
+    }
+  }
+
+  advice
+}
+
 // The files whose digests `check_all` needs.
 pub fn back_files(resolved: [Resolved]) -> Set<Text> {
   claim every back in resolved {

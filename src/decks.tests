@@ -44,3 +44,25 @@ test "a card with no back fails its deck, even in an edition where it's alone" {
   expect failures([("en/base/1x/old.png", 1)])
     == [("events", [false, true, false, true]), ("loot", [true, true, true, true])]
 }
+
+test "requests that no one picture can meet become one, where the first stood" {
+  matches: Map<Text, Match> = Map.of_pairs([
+    ("mixed", Match.no_picture),
+    ("undrawn", Match.any_picture),
+    ("red", Match.only([1; 32])),
+    ("torn", Match.no_picture),
+    ("blue", Match.only([2; 32])),
+    ("also red", Match.only([1; 32])),
+  ])
+  expect advise(matches) == [
+    :cannot_match("mixed"),
+    :needs_separate(["undrawn", "red", "blue", "also red"]),
+    :cannot_match("torn"),
+  ]
+}
+
+test "a deck with no back to go by clashes with no other" {
+  matches: Map<Text, Match> =
+    Map.of_pairs([("undrawn", Match.any_picture), ("red", Match.only([1; 32]))])
+  expect advise(matches) == [:must_match("undrawn"), :must_match("red")]
+}

@@ -185,11 +185,17 @@ pub fn Findings.cautions(self, job: Job) -> List<Text> {
     views_by_deck.get_or_insert(name, []).extend(views)
   }
 
+  var matches = Map<Text, decks.Match>()
   for name, views in views_by_deck {
     deck = @decks.first_where(deck => deck.name == name) else panic("every deck is checked")
-    cautions.push(match deck.match_in(views) {
-      :any_picture | :only(_) => "must be the same bytes as the other backs in {name}"
-      :no_picture => "no one picture can match all the other backs in {name}"
+    matches[name] = deck.match_in(views)
+  }
+
+  for advice in decks.advise(matches) {
+    cautions.push(match advice {
+      :must_match(name) => "must be the same bytes as the other backs in {name}"
+      :cannot_match(name) => "no one picture can match all the other backs in {name}"
+      :needs_separate(names) => "needs a separate picture for each of {names.join(", ")}"
     })
   }
 

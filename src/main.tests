@@ -20,6 +20,14 @@ fn with_game(scene: fn()) {
   )
 }
 
+const english_only = """
+  \{
+    "languages": \{ "en": ["en"] },
+    "editions": \{ "classic": ["base"] },
+    "screens": \{ "phone": ["1x"] }
+  }
+  """
+
 const two_editions = """
   \{
     "languages": \{ "en": ["en"] },
@@ -323,6 +331,49 @@ test "a job's caution leaves out the settings that an earlier job counts" with s
       1,en/base/2x/sb.png,back of Storm,must be the same bytes as the other backs in events
 
       """
+  })
+}
+
+test "a job doesn't ask one picture to match two decks whose backs differ" with scenarios {
+  rows = """
+    Feast,base,f.png,red.png,no,events
+    Raid,base,f.png,new.png,no,events
+    Gold,base,f.png,blue.png,no,loot
+    Gem,base,f.png,new.png,no,loot
+    """
+  pictures: List<(Str, Str)> = [
+    ("en/base/1x/f.png", "f"),
+    ("en/base/1x/red.png", "red"),
+    ("en/base/1x/blue.png", "blue"),
+  ]
+  with_own_game(rows, english_only, pictures, () => {
+    expect run_command(command) == CommandResult {
+      exit_code: 1,
+      stdout: """
+        FAILED. Combinations missing: 2 of 8. Hidden decks failing: 2 of 2.
+
+        Work list, by how many combinations each picture puts right
+          2  en/base/1x/new.png  (back of Raid, Gem)
+               needs a separate picture for each of events, loot
+
+        Missing combinations
+          Raid, back: no folder has new.png
+            in en: classic/phone
+          Gem, back: no folder has new.png
+            in en: classic/phone
+
+        Hidden decks
+          events (2 cards) FAILS
+            in en: classic/phone
+              en/base/1x/red.png: Feast
+              no back: Raid
+          loot (2 cards) FAILS
+            in en: classic/phone
+              en/base/1x/blue.png: Gold
+              no back: Gem
+
+        """,
+    }
   })
 }
 

@@ -139,15 +139,14 @@ test "each deck that a job is for has its own caution" {
       """)
 }
 
-// NOTES.md asks the owner about this.
-test "a job's decks aren't compared with each other" {
+test "a job asks to match two decks whose backs have the same bytes" {
   rows = """
     A,,face.png,a.png,,events
     B,,face.png,new.png,,events
-    C,,face.png,odd.png,,loot
+    C,,face.png,b.png,,loot
     D,,face.png,new.png,,loot
     """
-  lines: List<Str> = ["en/base/1x/face.png", "en/base/1x/a.png", "en/base/1x/odd.png"]
+  lines: List<Str> = ["en/base/1x/face.png", "en/base/1x/a.png", "en/base/1x/b.png"]
   expect report_on(rows, lines).contains("""
       8  common/base/1x/new.png  (back of B, D)
            must be the same bytes as the other backs in events

@@ -89,10 +89,17 @@ def check_deck_cautions(game, results, job, fixed):
     for card, side, *view in (key for key in results if key in fixed):
         if side == "back" and deck_of[card]:
             to_match.setdefault(deck_of[card], set()).update(backs[deck_of[card]][tuple(view)].keys() - {None})
-    assert [caution for caution in job["caution"].split("; ") if "other backs" in caution] == [
-        f"{'no one picture can match all' if len(contents) > 1 else 'must be the same bytes as'} the other backs in {deck}"
+    expected = {
+        deck: f"{'no one picture can match all' if len(contents) > 1 else 'must be the same bytes as'} the other backs in {deck}"
         for deck, contents in to_match.items()
-    ]
+    }
+    asked = [deck for deck, caution in expected.items() if caution.startswith("must")]
+    if len({contents for deck in asked for contents in to_match[deck]}) > 1:
+        expected[asked[0]] = "needs a separate picture for each of " + ", ".join(asked)
+        for deck in asked[1:]:
+            del expected[deck]
+    cautions = job["caution"].split("; ")
+    assert [caution for caution in cautions if re.search("other backs|separate picture", caution)] == [*expected.values()]
 
 
 def check_work(game, results, jobs):
@@ -202,6 +209,7 @@ never_seen = {
     "No picture can put",
     "must be the same bytes",
     "no one picture can match",
+    "needs a separate picture",
     "would show in the wrong language",
     "Faces shared between expansions",
     "(every edition)",
