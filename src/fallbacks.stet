@@ -11,6 +11,7 @@ pub data View {
   screen: Text,
   expansions: List<Text>,  // those that the edition includes
   search: List<Size>,      // the folders to try, in order, as positions in `Fallbacks.folders`
+  sources: List<Text>,     // the language that it's translated from, then that one's, and so on
 }
 
 // Whether it has the cards of this expansion. Those with none are in every edition.
@@ -27,13 +28,14 @@ pub data Fallbacks {
 
 type Axis = language | edition | screen
 
-// The file as it's written. Each Map gives the folders to try for a name, best first.
+// The file as it's written. Each list in a Map gives the folders to try for a name, best first.
 data Written is Json {
   languages: Map<Text, List<Text>>,
   shared: List<Text> = [],
   editions: Map<Text, List<Text>>,
   screens: Map<Text, List<Text>>,
   priority: List<Axis> = [:language, :edition, :screen],  // The last is the first to fall back.
+  translated_from: Map<Text, Text> = Map(),
 }
 
 // Whether this can only name something directly inside a folder.
@@ -47,11 +49,12 @@ pub fn parse(source: [u8]) -> Fallbacks {
 
   var positions = Map<Text, Size>(), views = List<View>()
   for language, top_folders in written.languages {
+    sources = sources_of(language, written.translated_from)
     for edition, expansions in written.editions {
       for screen, resolutions in written.screens {
         search = search_order(top_folders, expansions, resolutions, written.priority)
           .map(folder => positions.get_or_insert(folder, positions.size))
-        views.push(View { language, edition, screen, expansions, search })
+        views.push(View { language, edition, screen, expansions, search, sources })
       }
     }
   }
@@ -62,6 +65,19 @@ pub fn parse(source: [u8]) -> Fallbacks {
     folders: positions.keys(),
     views,
   }
+}
+
+fn sources_of(language: Str, translated_from: Map<Text, Text>) -> List<Text> {
+  var sources = List<Text>()
+  while translated_from.get(sources.last() else language) is some(source) {
+    if sources.has(source) {
+      fail Mistake { message: "translated_from: {source} is among its own sources" }
+    }
+
+    sources.push(source)
+  }
+
+  sources
 }
 
 fn search_order(
@@ -98,6 +114,12 @@ fn Written.validate(self) {
 
   for folder in @shared {
     if @languages.has(folder) { fail Mistake { message: "shared: {folder} is a language" } }
+  }
+
+  for name in @translated_from.keys() + @translated_from.values() {
+    if not @languages.has(name) {
+      fail Mistake { message: "translated_from: {name} isn't a language" }
+    }
   }
 
   for language, folders in @languages {

@@ -61,3 +61,31 @@ test "a misspelled or repeated key isn't passed over" {
   expect mistake_in(valid.replace("shared", "shard")).contains("shard")
   expect parse(valid.replace("desk", "phone")) fails Mistake { .. }
 }
+
+fn with_sources(entries: Str) -> Text {
+  valid
+    .replace(`"shared"`, "\"translated_from\": \{{entries}}, \"shared\"")
+    .replace(`"en": ["en"]`, `"pt": ["pt"], "en": ["en"]`)
+}
+
+test "a language's sources are its entry, that language's entry, and so on" {
+  views = parse(with_sources(`"de": "en", "pt": "de"`)).views.filter(view => view.screen == "desk")
+  expect views.map(view => "{view.language}: {view.sources.join(" ")}")
+    == ["pt: de en", "en: ", "de: en"]
+}
+
+test "only a language can have a source, or be one" {
+  odd = each("common", "EN", "")
+  expect mistake_in(with_sources(each("\"{odd}\": \"en\"", "\"de\": \"{odd}\"")))
+    == "translated_from: {odd} isn't a language"
+}
+
+test "no language is among its own sources" {
+  entries = each(`"de": "de"`, `"en": "de", "de": "en"`, `"pt": "de", "de": "en", "en": "de"`)
+  expect mistake_in(with_sources(entries)) == "translated_from: de is among its own sources"
+}
+
+test "a language has one entry, which is one name" {
+  entries = each(`"de": "en", "de": "pt"`, `"de": ["en"]`, `"de": null`)
+  expect mistake_in(with_sources(entries)).contains("translated_from")
+}

@@ -1,7 +1,7 @@
 // These tests run the real main on a simulated machine.
 import file_details
 import server/scenarios { CommandResult, main_host, run_command, start_command, write_file }
-import ./sketch { heading, small_order }
+import ./sketch { heading, small_order, translated_order }
 
 const command = "cards.csv order.json art"
 
@@ -374,6 +374,14 @@ test "a job doesn't ask one picture to match two decks whose backs differ" with 
 
         """,
     }
+  })
+}
+
+test "a language that's among its own sources is refused" with scenarios {
+  order = translated_order.replace(`"es": "en"`, `"en": "es", "es": "pt"`)
+  with_own_game("Feast,base,feast.png,,face,", order, [("en/base/1x/feast.png", "Feast")], () => {
+    expect run_command(command)
+      == refusal("order.json: translated_from: es is among its own sources")
   })
 }
 

@@ -38,6 +38,16 @@ pub const small_order = """
   }
   """
 
+// Portuguese is translated from Spanish, and Spanish from English.
+pub const translated_order = """
+  \{
+    "languages": \{ "en": ["en"], "es": ["es", "en"], "pt": ["pt", "es", "en"] },
+    "editions": \{ "classic": ["base"] },
+    "screens": \{ "phone": ["1x"] },
+    "translated_from": \{ "pt": "es", "es": "en" }
+  }
+  """
+
 pub const heading = "card,expansion,face,back,text,hidden_deck\n"
 
 pub fn small_game() -> Fallbacks { fallbacks.parse(small_order) }
