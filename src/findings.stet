@@ -1,5 +1,6 @@
 // All that a survey found, which the report and the sheets are written from.
 import ./cards { Facing, PictureNames, Side }
+import ./copies
 import ./decks { Deck, Digest }
 import ./faces
 import ./fallbacks { Fallbacks }
@@ -11,7 +12,8 @@ import ./work { Job, Places, WorkList }
 pub data Findings {
   fallbacks: Fallbacks,
   resolved: List<Resolved>,
-  digests: Map<Text, Digest>,  // of the hidden decks' backs, by real path
+  digests: Map<Text, Digest>,  // of the hidden decks' backs and possible copies, by real path
+  originals: Map<Text, Text>,  // of each file that's untranslated in some combination
   decks: List<Deck>,
   shared_faces: List<Side>,
   notices: Notices,
@@ -119,7 +121,7 @@ pub fn gather<E>(
       and work.is_complete(result.work, missing, places)
   }
 
-  resolved = survey.resolve_all(art, fallbacks, sides)
+  var resolved = survey.resolve_all(art, fallbacks, sides)
 
   // A picture is on its own trail, so it counts as used along with the links that lead to it.
   prove every found in resolved {
@@ -128,7 +130,9 @@ pub fn gather<E>(
     }
   }
 
-  digests = Map.of(decks.back_files(resolved).keys(), file => (file, read_digest(file, digest_of)))
+  files = decks.back_files(resolved).union(copies.files_to_compare(art, fallbacks.views, resolved))
+  digests = Map.of(files.keys(), file => (file, read_digest(file, digest_of)))
+  originals = copies.mark_untranslated(edit resolved, fallbacks.views, digests)
   hidden_decks = decks.check_all(resolved, fallbacks.views.size, digests)
   shared_faces = faces.find_shared(sides, fallbacks.views)
   names = PictureNames(sides)
@@ -138,6 +142,7 @@ pub fn gather<E>(
     fallbacks,
     resolved,
     digests,
+    originals,
     decks: hidden_decks,
     shared_faces,
     notices: noticed,

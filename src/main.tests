@@ -385,6 +385,68 @@ test "a language that's among its own sources is refused" with scenarios {
   })
 }
 
+// Feast has text, and is drawn in English and Portuguese. Its Spanish picture is left to the test.
+fn with_feast(scene: fn()) {
+  pictures: List<(Str, Str)> = [("en/base/1x/feast.png", "Feast"), ("pt/base/1x/feast.png", "Ceia")]
+  with_own_game("Feast,base,feast.png,,face,", translated_order, pictures, scene)
+}
+
+test "a copy of a source's picture is missing until its bytes change" with scenarios {
+  with_feast(() => {
+    write_file("art/es/base/1x/feast.png", "Feast")
+    expect run_command("{command} --print combinations") == CommandResult {
+      exit_code: 1,
+      stdout: """
+        card,side,language,edition,screen,result,found_at,file
+        Feast,face,en,classic,phone,ok,en/base/1x/feast.png,en/base/1x/feast.png
+        Feast,face,es,classic,phone,untranslated,es/base/1x/feast.png,
+        Feast,face,pt,classic,phone,ok,pt/base/1x/feast.png,pt/base/1x/feast.png
+
+        """,
+    }
+
+    write_file("art/es/base/1x/feast.png", "Festa")
+    expect run_command(command).exit_code == 0
+  })
+}
+
+test "a copy behind a link is named with the link, and counts as used" with scenarios {
+  with_feast(() => {
+    write_file("art/es/base/1x/old.png", "Feast")
+    main_host().run_function(() => file_details.make_symlink("old.png", "art/es/base/1x/feast.png"))
+    expect run_command(command).stdout.ends_with("""
+      Missing combinations
+        Feast, face: it bears text, and es/base/1x/feast.png -> es/base/1x/old.png is a copy of en/base/1x/feast.png
+          in es: classic/phone
+
+      """)
+  })
+}
+
+test "a link in a source's folder isn't followed to an original" with scenarios {
+  with_feast(() => {
+    write_file("art/es/base/1x/feast.png", "Fiesta")
+    target: Path = each("../es", "../es/base/1x/feast.png")
+    main_host().run_function(() => file_details.make_symlink(target, "art/en/spanish.png"))
+    expect run_command(command).exit_code == 0
+  })
+}
+
+test "a file that can't be read stops the survey only if it could be a match" with scenarios {
+  with_feast(() => {
+    write_file("art/es/base/1x/feast.png", "Fiesta")
+    write_file("art/en/draft.png", "Supper!")
+    locked: Path = each("art/en/draft.png", "art/es/base/1x/feast.png")
+    main_host().run_function(() => file_details.chmod(locked, 0))
+    expect run_command(command).exit_code == 0
+
+    main_host().run_function(() => file_details.chmod(locked, 0o644))
+    write_file("art/en/draft.png", "Supper")
+    main_host().run_function(() => file_details.chmod(locked, 0))
+    expect run_command(command) == refusal("{locked.display()}: access is denied")
+  })
+}
+
 test "input that can't be read or understood is named" with scenarios {
   with_game(() => {
     expect run_command("x order.json art") == refusal("x: no such file or folder")

@@ -76,17 +76,14 @@ fn missing_lines(found: Findings, resolved: Resolved) -> List<Text> {
 fn explain(found: Findings, resolved: Resolved, gap: Gap) -> Text {
   :blocked(folder, flaw) = gap else return "no folder has {resolved.side.picture}"
   name = path_in(found.fallbacks.folders[folder], resolved.side)
-  subject = if real_path(resolved.lookups[folder].target) is some(real) and real != name {
-    "{name} -> {real}"
-  } else {
-    name
-  }
-
+  real = real_path(resolved.lookups[folder].target) else name
+  subject = if real == name { "{name}" } else { "{name} -> {real}" }
   match flaw {
     :placeholder => "{subject} is an empty placeholder"
     :not_a_file => "{subject} isn't a regular file"
     :outside => "{subject} leads out of the art folder"
     :wrong_language => "it bears text, and {subject} isn't this language's own"
+    :untranslated => "it bears text, and {subject} is a copy of {found.originals[real]}"
   }
 }
 

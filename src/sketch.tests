@@ -10,10 +10,7 @@ pub fn tree_of(lines: [Str]) -> Tree {
   for inode, line in lines {
     words = line.words().list()
     path = words[0]
-    for at, byte in path.bytes {
-      if byte == '/' { art.add(path[..at], :folder) }
-    }
-
+    add_folders(edit art, path)
     id = FileId { device: 1, inode }
     match words[1..] {
       [] => art.add(path, :file(id, 100))
@@ -26,6 +23,23 @@ pub fn tree_of(lines: [Str]) -> Tree {
   }
 
   art
+}
+
+// Each file is a path and its bytes, of which the tree keeps just the size.
+pub fn tree_with_sizes(files: [(Str, Str)]) -> Tree {
+  var art = Tree.new("/game/art")
+  for inode, (path, contents) in files {
+    add_folders(edit art, path)
+    art.add(path, :file(FileId { device: 1, inode }, contents.size))
+  }
+
+  art
+}
+
+fn add_folders(edit art: Tree, path: Str) {
+  for at, byte in path.bytes {
+    if byte == '/' { art.add(path[..at], :folder) }
+  }
 }
 
 // Four views: en classic, en voyage, de classic and de voyage, all on a phone.

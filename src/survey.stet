@@ -4,7 +4,7 @@ import ./fallbacks { Fallbacks, View }
 import ./tree { Lookup, Tree, is_in_folder }
 
 // Why the first thing that the game finds won't do.
-pub type Flaw = placeholder | not_a_file | outside | wrong_language
+pub type Flaw = placeholder | not_a_file | outside | wrong_language | untranslated
 
 // A `folder` is where the game stops looking, as a position in `Fallbacks.folders`. A `file` is the
 // real path of what it shows.

@@ -86,6 +86,12 @@ pub fn Tree.homes_of(self, file: Str) -> [Text?] {
   @homes[id]
 }
 
+// The size of the regular file at this real path.
+pub fn Tree.size_of(self, file: Str) -> Int {
+  some(:file(_, size)) = @nodes.get(file) else panic("only a file's size is asked for")
+  size
+}
+
 // Follows a path a name at a time, as the kernel does.
 pub fn Tree.look_up(self, path: Str) -> Lookup {
   // A picture is a regular file in the art folder, and is never empty.
