@@ -13,11 +13,13 @@ pub data Side {
   has_text: Bool = false,
   expansion: Text? = none,    // none if the card is in every edition
   hidden_deck: Text? = none,  // only a back has one
+  same_in: List<Text> = [],   // the languages whose words really are the same as their source's
 }
 
 pub fn Side.is_in(self, view: View) -> Bool { view.includes(@expansion) }
 
-// Every column has to be there, or a misspelled heading would turn a rule off.
+// A column has to be there if misspelling its heading would turn a rule off. The last two needn't
+// be, since they only excuse what a rule would catch.
 data Row is csv.Csv {
   card: Text,
   expansion: Text,
@@ -25,6 +27,8 @@ data Row is csv.Csv {
   back: Text,
   text: Text,
   hidden_deck: Text,
+  face_same_in: Text = "",
+  back_same_in: Text = "",
 }
 
 table TextMark | on_face: Bool | on_back: Bool {
@@ -50,7 +54,10 @@ pub fn parse(source: Str, fallbacks: Fallbacks) -> List<Side> {
     source,
     csv.Options { max_row_bytes: source.size },
     skip_empty_rows: true,
-    records: csv.RecordOptions { trim_cells: true },
+    records: csv.RecordOptions {
+      allow_missing: ["face_same_in", "back_same_in"],
+      trim_cells: true,
+    },
   ) catch e {
     fail Mistake { message: "{e}" }
   }
@@ -110,12 +117,14 @@ fn Row.sides(self, fallbacks: Fallbacks) -> List<Side> {
     picture: @picture_path(@face),
     has_text: mark.on_face,
     expansion: unless_blank(@expansion),
+    same_in: @same_in(:face, mark.on_face, fallbacks),
   }
 
   if not fallbacks.views.any(view => face.is_in(view)) {
     fail @mistake("no edition has the expansion {@expansion}")
   }
 
+  back_same_in = @same_in(:back, mark.on_back and not @back.is_empty(), fallbacks)
   if @back.is_empty() {
     if not @hidden_deck.is_empty() { fail @mistake("it's in a hidden deck, but has no back") }
     if mark == :back { fail @mistake("its text is on the back, but it has no back") }
@@ -128,9 +137,27 @@ fn Row.sides(self, fallbacks: Fallbacks) -> List<Side> {
     picture: @picture_path(@back),
     has_text: mark.on_back,
     hidden_deck: unless_blank(@hidden_deck),
+    same_in: back_same_in,
   }
 
   [face, back]
+}
+
+fn Row.same_in(self, facing: Facing, has_text: Bool, fallbacks: Fallbacks) -> List<Text> {
+  cell = if facing == :face { @face_same_in } else { @back_same_in }
+  var languages = List<Text>()
+  for entry in cell.split(';') {
+    name = unless_blank(unicode.trim(entry)) else continue
+    listing = "{facing.name}_same_in lists {name}"
+    if not fallbacks.languages.has(name) { fail @mistake("{listing}, which isn't a language") }
+    if not has_text {
+      fail @mistake("{listing}, but it has no text on its {facing.name}")
+    }
+
+    languages.push(name)
+  }
+
+  languages
 }
 
 fn Row.picture_path(self, cell: Str) -> Text {

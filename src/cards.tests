@@ -1,7 +1,7 @@
-import ./sketch { heading, sides_of, small_game }
+import ./sketch { heading, long_heading, sides_of, small_game }
 
-fn mistake_in(rows: Str) -> Text {
-  _ = sides_of(rows) catch e { return e.message }
+fn mistake_in(rows: Str, columns: Str = heading) -> Text {
+  _ = parse(columns + rows, small_game()) catch e { return e.message }
   "no mistake"
 }
 
@@ -114,6 +114,22 @@ test "the first card that's alone in its hidden deck is named" {
 test "a deck that's typed in two ways is named before a card that's alone" {
   expect mistake_in("A,,a,b,,loot\nB,,a,b,,events\nC,,a,b,,Events")
     == "card C: type its hidden deck exactly as card B does, \"events\""
+}
+
+test "each side has its own list of languages whose words are the same" {
+  sides = parse(long_heading + "A,,a,b,yes,,; de ;;en\u{a0};,de\nB,,a,b,no,, ; ,", small_game())
+  expect sides.map(side => side.same_in.join("+")) == ["de+en", "de", "", ""]
+}
+
+test "only a language's words can be the same, and only on a side with text" {
+  (row, problem) = each(
+    ("A,,a,b,yes,,de;common,", "face_same_in lists common, which isn't a language"),
+    ("A,,a,b,yes,,,de en", "back_same_in lists de en, which isn't a language"),
+    ("A,,a,b,back,,de,", "face_same_in lists de, but it has no text on its face"),
+    ("A,,a,b,face,,,de", "back_same_in lists de, but it has no text on its back"),
+    ("A,,a,,yes,,,de", "back_same_in lists de, but it has no text on its back"),
+  )
+  expect mistake_in(row, long_heading) == "card A: {problem}"
 }
 
 test "a picture's name can't choose another folder" {

@@ -6,9 +6,13 @@ import ./fallbacks { View }
 import ./survey { Resolved }
 import ./tree { Tree, top_folder }
 
-// The sources whose files this side's picture mustn't match, nearest first.
+// The sources whose files this side's picture mustn't match, nearest first. The card list excuses a
+// source only if it lists every language on the way there.
 fn barred_sources(side: Side, view: View) -> [Text] {
-  if side.has_text { view.sources } else { [] }
+  if not side.has_text { return [] }
+  if not side.same_in.has(view.language) { return view.sources }
+  last_excused = view.sources.find_where(source => not side.same_in.has(source)) else return []
+  view.sources[last_excused + 1..]
 }
 
 // The files whose digests `mark_untranslated` needs. Files of different sizes can't match, so most

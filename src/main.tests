@@ -1,7 +1,7 @@
 // These tests run the real main on a simulated machine.
 import file_details
 import server/scenarios { CommandResult, main_host, run_command, start_command, write_file }
-import ./sketch { heading, small_order, translated_order }
+import ./sketch { heading, long_heading, small_order, translated_order }
 
 const command = "cards.csv order.json art"
 
@@ -444,6 +444,72 @@ test "a file that can't be read stops the survey only if it could be a match" wi
     write_file("art/en/draft.png", "Supper")
     main_host().run_function(() => file_details.chmod(locked, 0))
     expect run_command(command) == refusal("{locked.display()}: access is denied")
+  })
+}
+
+test "a language may match a source only if every one on the way is listed" with scenarios {
+  card_list = """
+    card,expansion,face,back,text,hidden_deck,face_same_in
+    A,base,a.png,,face,,es ; pt;
+    B,base,b.png,,face,,es
+    C,base,c.png,,face,,pt
+    D,base,d.png,,face,,pt
+    E,base,e.png,,face,,
+    F,base,f.png,,face,,pt
+    """
+  with_own_game("", translated_order, [], () => {
+    write_file("cards.csv", card_list)
+
+    // Each letter is the whole of a card's picture, in English, Spanish and then Portuguese.
+    for letters in ["A A A", "B B B", "C c c", "D d D", "E e e", "F f"] {
+      for at, letter in letters.words().list() {
+        write_file("art/{["en", "es", "pt"][at]}/base/1x/{letter.lower_ascii()}.png", letter)
+      }
+    }
+
+    expect run_command("{command} --print combinations") == CommandResult {
+      exit_code: 1,
+      stdout: """
+        card,side,language,edition,screen,result,found_at,file
+        A,face,en,classic,phone,ok,en/base/1x/a.png,en/base/1x/a.png
+        A,face,es,classic,phone,ok,es/base/1x/a.png,es/base/1x/a.png
+        A,face,pt,classic,phone,ok,pt/base/1x/a.png,pt/base/1x/a.png
+        B,face,en,classic,phone,ok,en/base/1x/b.png,en/base/1x/b.png
+        B,face,es,classic,phone,ok,es/base/1x/b.png,es/base/1x/b.png
+        B,face,pt,classic,phone,untranslated,pt/base/1x/b.png,
+        C,face,en,classic,phone,ok,en/base/1x/c.png,en/base/1x/c.png
+        C,face,es,classic,phone,ok,es/base/1x/c.png,es/base/1x/c.png
+        C,face,pt,classic,phone,ok,pt/base/1x/c.png,pt/base/1x/c.png
+        D,face,en,classic,phone,ok,en/base/1x/d.png,en/base/1x/d.png
+        D,face,es,classic,phone,ok,es/base/1x/d.png,es/base/1x/d.png
+        D,face,pt,classic,phone,untranslated,pt/base/1x/d.png,
+        E,face,en,classic,phone,ok,en/base/1x/e.png,en/base/1x/e.png
+        E,face,es,classic,phone,ok,es/base/1x/e.png,es/base/1x/e.png
+        E,face,pt,classic,phone,untranslated,pt/base/1x/e.png,
+        F,face,en,classic,phone,ok,en/base/1x/f.png,en/base/1x/f.png
+        F,face,es,classic,phone,ok,es/base/1x/f.png,es/base/1x/f.png
+        F,face,pt,classic,phone,wrong_language,es/base/1x/f.png,
+
+        """,
+    }
+  })
+}
+
+test "the card list doesn't excuse a link into another language" with scenarios {
+  with_feast(() => {
+    write_file("cards.csv", long_heading + "Feast,base,feast.png,,face,,es,")
+    main_host().run_function(() => file_details.make_symlink("en", "art/es"))
+    expect run_command("{command} --print combinations").stdout
+      .contains("Feast,face,es,classic,phone,wrong_language,es/base/1x/feast.png,\n")
+  })
+}
+
+test "a side without text can't be listed as the same" with scenarios {
+  with_feast(() => {
+    rows = "Feast,base,feast.png,,face,,es,\nHarbour,base,feast.png,feast.png,face,,,es"
+    write_file("cards.csv", long_heading + rows)
+    expect run_command(command)
+      == refusal("cards.csv: card Harbour: back_same_in lists es, but it has no text on its back")
   })
 }
 

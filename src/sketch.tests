@@ -64,6 +64,8 @@ pub const translated_order = """
 
 pub const heading = "card,expansion,face,back,text,hidden_deck\n"
 
+pub const long_heading = "card,expansion,face,back,text,hidden_deck,face_same_in,back_same_in\n"
+
 pub fn small_game() -> Fallbacks { fallbacks.parse(small_order) }
 
 pub fn sides_of(rows: Str) -> List<Side> { cards.parse(heading + rows, small_game()) }
