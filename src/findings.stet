@@ -176,6 +176,7 @@ pub fn Findings.purpose(self, job: Job) -> Text {
 // What the artist has to know before saving a job's picture.
 pub fn Findings.cautions(self, job: Job) -> List<Text> {
   var cautions = List<Text>()
+  if @originals.get(job.path) is some(original) { cautions.push("still a copy of {original}") }
   if job.replaces is not none {
     cautions.push("delete the link first, or saving will overwrite another picture")
   }

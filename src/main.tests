@@ -513,6 +513,44 @@ test "a side without text can't be listed as the same" with scenarios {
   })
 }
 
+test "a job that replaces a copy names its original" with scenarios {
+  pictures: List<(Str, Str)> = [
+    ("en/base/1x/feast.png", "Feast"),
+    ("en/archive/z.png", "Feast"),
+    ("es/base/1x/feast.png", "Feast"),
+    ("pt/base/1x/feast.png", "Feast"),
+    ("en/base/1x/raid.png", "Raid"),
+    ("es/base/1x/raid.png", "Asalto"),
+    ("pt/base/1x/raid.png", "Asalto"),
+  ]
+  rows = "Feast,base,feast.png,,face,\nRaid,base,raid.png,,face,"
+  with_own_game(rows, translated_order, pictures, () => {
+    expect run_command("{command} --print work") == CommandResult {
+      exit_code: 1,
+      stdout: """
+        puts_right,picture,for,caution
+        1,es/base/1x/feast.png,face of Feast,still a copy of en/archive/z.png
+        1,pt/base/1x/feast.png,face of Feast,still a copy of en/archive/z.png
+        1,pt/base/1x/raid.png,face of Raid,still a copy of es/base/1x/raid.png
+
+        """,
+    }
+  })
+}
+
+// NOTES.md asks the owner about this.
+test "a job that replaces only a link to a copy doesn't call it one" with scenarios {
+  with_feast(() => {
+    write_file("art/es/base/1x/old.png", "Feast")
+    main_host().run_function(() => file_details.make_symlink("old.png", "art/es/base/1x/feast.png"))
+    expect run_command(command).stdout.contains("""
+        1  es/base/1x/feast.png  (face of Feast)
+             delete the link first, or saving will overwrite another picture
+
+      """)
+  })
+}
+
 test "input that can't be read or understood is named" with scenarios {
   with_game(() => {
     expect run_command("x order.json art") == refusal("x: no such file or folder")

@@ -53,6 +53,20 @@ expect_exit 1 "$PROGRAM" cards.csv order.json art --print work
 expect_text out "delete the link first"
 rm $german
 
+# A copy's caution comes before any other, and its original's name needn't be UTF-8.
+sed 's/"editions"/"translated_from": { "de": "en" }, &/' order.json > translated.json
+old_name=art/en/$(printf '\200').png
+echo Sturm > art/en/é.png
+cp art/en/é.png "$old_name"
+cp art/en/é.png $german
+ln $german spare.png
+expect_exit 1 "$PROGRAM" cards.csv translated.json art
+expect_text out "is a copy of en/$(printf '\357\277\275').png"
+expect_exit 1 "$PROGRAM" cards.csv translated.json art --print work
+expect_text out '"still a copy of en/'
+expect_text out ".png; delete the link first"
+rm $german "$old_name" art/en/é.png
+
 # The art folder may itself be reached through a link.
 echo Sturm > art/de/sturm.png
 ln -s "$(pwd -P)/art/de/sturm.png" $german
