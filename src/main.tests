@@ -551,6 +551,157 @@ test "a job that replaces only a link to a copy doesn't call it one" with scenar
   })
 }
 
+test "the report says how far a translation has come" with scenarios {
+  rows = """
+    Feast,base,feast.png,,face,
+    Raid,base,raid.png,,face,
+    Storm,base,storm.png,,face,
+    Market,base,market.png,,face,
+    Harbour,base,harbour.png,,no,
+    """
+  order = """
+    \{
+      "languages": \{ "en": ["en"], "fr": ["fr", "en"] },
+      "editions": \{ "classic": ["base"] },
+      "screens": \{ "phone": ["1x", "2x"], "tablet": ["2x"], "desk": ["2x"] },
+      "translated_from": \{ "fr": "en" }
+    }
+    """
+  pictures: List<(Str, Str)> = [
+    ("en/base/1x/feast.png", "Feast"),
+    ("en/base/2x/feast.png", "FEAST"),
+    ("fr/base/1x/feast.png", "Repas"),
+    ("fr/base/2x/feast.png", "FEAST"),
+    ("en/base/2x/raid.png", "RAID"),
+    ("fr/base/2x/raid.png", "RAZZIA"),
+    ("en/base/2x/storm.png", "STORM"),
+    ("en/old/gale.png", "GALE"),
+    ("fr/base/2x/storm.png", "GALE"),
+    ("en/base/2x/market.png", "MARKET"),
+    ("fr/base/2x/market.png", "MARCHE"),
+    ("fr/base/1x/market.png", ""),
+    ("en/base/2x/harbour.png", "boats"),
+    ("fr/base/2x/harbour.png", "boats"),
+  ]
+  with_own_game(rows, order, pictures, () => {
+    expect run_command(command) == CommandResult {
+      exit_code: 1,
+      stdout: """
+        FAILED. Combinations missing: 6 of 30. Hidden decks failing: 0 of 0.
+
+        Translations
+          fr from en: 1 of 4 done, 2 still copied
+
+        Work list, by how many combinations each picture puts right
+          3  fr/base/2x/storm.png  (face of Storm)
+               still a copy of en/old/gale.png
+          2  fr/base/2x/feast.png  (face of Feast)
+               still a copy of en/base/2x/feast.png
+          1  fr/base/1x/market.png  (face of Market)
+
+        Missing combinations
+          Feast, face: it bears text, and fr/base/2x/feast.png is a copy of en/base/2x/feast.png
+            in fr: classic/tablet, classic/desk
+          Storm, face: it bears text, and fr/base/2x/storm.png is a copy of en/old/gale.png
+            in fr: classic/phone, classic/tablet, classic/desk
+          Market, face: fr/base/1x/market.png is an empty placeholder
+            in fr: classic/phone
+
+        Empty placeholders
+          fr/base/1x/market.png
+
+        Unused pictures
+          en/old/gale.png
+
+        """,
+    }
+  })
+}
+
+test "a back that's still a copy fails its deck" with scenarios {
+  rows =
+    "Feast,base,feast.png,event.png,back,events,,\nKraken,base,kraken.png,old.png,yes,events,de,"
+  order = """
+    \{
+      "languages": \{ "en": ["en"], "de": ["de", "en"] },
+      "editions": \{ "classic": ["base"] },
+      "screens": \{ "phone": ["1x"] },
+      "translated_from": \{ "de": "en" }
+    }
+    """
+  pictures: List<(Str, Str)> = [
+    ("en/base/1x/feast.png", "table"),
+    ("en/base/1x/kraken.png", "Kraken"),
+    ("de/base/1x/kraken.png", "Kraken"),
+    ("en/base/1x/event.png", "Event"),
+    ("en/base/1x/old.png", "Event"),
+    ("de/base/1x/event.png", "Ereignis"),
+    ("de/base/1x/old.png", "Event"),
+  ]
+  with_own_game("", order, pictures, () => {
+    write_file("cards.csv", long_heading + rows)
+    expect run_command(command) == CommandResult {
+      exit_code: 1,
+      stdout: """
+        FAILED. Combinations missing: 1 of 8. Hidden decks failing: 1 of 1.
+
+        Translations
+          de from en: 2 of 3 done, 1 still copied
+
+        Work list, by how many combinations each picture puts right
+          1  de/base/1x/old.png  (back of Kraken)
+               still a copy of en/base/1x/event.png
+               must be the same bytes as the other backs in events
+
+        Missing combinations
+          Kraken, back: it bears text, and de/base/1x/old.png is a copy of en/base/1x/event.png
+            in de: classic/phone
+
+        Hidden decks
+          events (2 cards) FAILS
+            in de: classic/phone
+              de/base/1x/event.png: Feast
+              no back: Kraken
+
+        """,
+    }
+  })
+}
+
+test "a language may match any that isn't its source, and keeps its place" with scenarios {
+  order = """
+    \{
+      "languages": \{ "en": ["en"], "fr": ["fr"], "en-GB": ["en-GB"], "de": ["de"] },
+      "editions": \{ "classic": ["base"] },
+      "screens": \{ "phone": ["1x"] },
+      "translated_from": \{ "de": "en", "fr": "en" }
+    }
+    """
+  pictures: List<(Str, Str)> = [
+    ("en/base/1x/taxi.png", "Cab"),
+    ("fr/base/1x/taxi.png", "Taxi"),
+    ("en-GB/base/1x/taxi.png", "Cab"),
+    ("de/base/1x/taxi.png", "Taxi"),
+    ("en/base/1x/bonus.png", "Bonus"),
+    ("fr/base/1x/bonus.png", "Bonus"),
+    ("en-GB/base/1x/bonus.png", "Bonus"),
+    ("de/base/1x/bonus.png", "Bonus"),
+  ]
+  with_own_game("", order, pictures, () => {
+    write_file("cards.csv", long_heading + "Taxi,base,taxi.png,bonus.png,yes,,,de;fr")
+    expect run_command(command) == CommandResult {
+      stdout: """
+        PASSED. Combinations missing: 0 of 8. Hidden decks failing: 0 of 0.
+
+        Translations
+          fr from en: 2 of 2 done, 0 still copied
+          de from en: 2 of 2 done, 0 still copied
+
+        """,
+    }
+  })
+}
+
 test "input that can't be read or understood is named" with scenarios {
   with_game(() => {
     expect run_command("x order.json art") == refusal("x: no such file or folder")

@@ -10,6 +10,7 @@ import ./tree { Target }
 pub fn text(found: Findings) -> Text {
   notices = found.notices
   lines = [summary(found)]
+    + section("Translations", translation_lines(found))
     + section("Work list, by how many combinations each picture puts right", work_lines(found))
     + section("Missing combinations", found.resolved.flat_map(side => missing_lines(found, side)))
     + section("Hidden decks", found.decks.flat_map(deck => deck_lines(found, deck)))
@@ -39,6 +40,31 @@ fn summary(found: Findings) -> Text {
   verdict = if found.passes() { "PASSED" } else { "FAILED" }
   "{verdict}. Combinations missing: {missing} of {total}. "
     + "Hidden decks failing: {failed_decks} of {found.decks.size}."
+}
+
+// A line for each language with a source, as in "es from en: 2 of 5 done, 1 still copied".
+fn translation_lines(found: Findings) -> List<Text> {
+  var views_by_pair = Map<(Text, Text), List<Size>>()
+  for at, view in found.fallbacks.views {
+    source = view.sources.first() else continue
+    views_by_pair.get_or_insert((view.language, source), []).push(at)
+  }
+
+  views_by_pair.map((pair, views) => "{pair.0} from {pair.1}: {progress(found.resolved, views)}")
+}
+
+fn progress(resolved: [Resolved], views: [Size]) -> Text {
+  var total = 0, done = 0, copied = 0
+  for found in resolved {
+    if not found.side.has_text { continue }
+    total += 1
+    if views.all(at => found.outcomes[at] is not some(:missing(_))) { done += 1 }
+    if views.any(at => found.outcomes[at] is some(:missing(:blocked(_, :untranslated)))) {
+      copied += 1
+    }
+  }
+
+  "{done} of {total} done, {copied} still copied"
 }
 
 fn work_lines(found: Findings) -> List<Text> {
