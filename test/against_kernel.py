@@ -76,7 +76,7 @@ def supplied(places):
                 os.rename(path, f"aside-{number}")
                 undo.callback(os.rename, f"aside-{number}", path)
             with open(path, "x") as file:
-                file.write("new")
+                file.write(f"new {number}")
             undo.callback(os.remove, path)
         yield
 
@@ -102,7 +102,15 @@ def check_deck_cautions(game, results, job, fixed):
     assert [caution for caution in cautions if re.search("other backs|separate picture", caution)] == [*expected.values()]
 
 
-def check_work(game, results, jobs):
+def check_copy_caution(results, originals, job):
+    """A job that replaces a copy says so first, and no other job does."""
+    copied = {original for key, original in originals.items() if real(results[key][1]) == job["picture"]}
+    expected = [f"still a copy of {original}" for original in copied]
+    cautions = job["caution"].split("; ")
+    assert [caution for caution in cautions if "a copy" in caution] == cautions[: len(expected)] == expected
+
+
+def check_work(game, results, originals, jobs):
     """Tries a picture in every place, to see what it would really put right."""
     wanted = model.combinations(game)
     missing = set(results) - passing(results)
@@ -128,6 +136,7 @@ def check_work(game, results, jobs):
         fixed = fixes[job["picture"]] & missing
         assert int(job["puts_right"]) == len(fixed) == max(len(keys & missing) for keys in fixes.values())
         check_deck_cautions(game, results, job, fixed)
+        check_copy_caution(results, originals, job)
         missing -= fixed
         purposes = (purpose.split(" of ") for purpose in job["for"].split("; "))
         named = [(card, side) for side, cards in purposes for card in cards.split(", ")]
@@ -138,7 +147,7 @@ def check_work(game, results, jobs):
 
     # Doing the whole list leaves wrong only what it said that it couldn't mend, or would spoil.
     with supplied([job["picture"] for job in jobs]):
-        after = model.resolve(wanted)
+        after, _ = model.survey(game)
     spoiled = [after[key][1] for key in set(after) - passing(after) - missing]
     warned = sum(int(count) for job in jobs for count in re.findall(r"language in (\d+)", job["caution"]))
     assert len(spoiled) == warned, spoiled
@@ -158,8 +167,9 @@ def what_players_see(game):
     return dangling, leading_back
 
 
-def check_unused(game, results):
+def check_unused(game):
     """Deleting the unused pictures changes nothing, and leaves only pictures that are shown."""
+    results = model.resolve(model.combinations(game))  # An unused picture may be a copy's original.
     shown_before = what_players_see(game)
     lines = report.sections(run("report")[1]).get("Unused pictures", [])
     if lines == [report.CANT_TELL]:
@@ -183,13 +193,18 @@ def check(seed):
     game.write()
     games.build_art(rng, game.places)
     refusals = check_lone_cards(rng, game)
-    results = model.resolve(model.combinations(game))
+    if rng.random() < 0.6:
+        game.add_sources(rng)
+        game.write()
+    if game.translated_from:
+        games.redraw_some(rng, sorted(min(names) for names in model.names_by_file().values()))
+    results, originals = model.survey(game)
     check_combinations(game, results)
     jobs = list(csv.DictReader(run("work")[1].splitlines()))
     text = run("report")[1]
-    report.check(game, results, jobs, text)
-    check_work(game, results, jobs)
-    check_unused(game, results)
+    report.check(game, results, originals, jobs, text)
+    check_work(game, results, originals, jobs)
+    check_unused(game)
     return refusals + text
 
 
@@ -206,6 +221,9 @@ never_seen = {
     "isn't a regular file",
     "leads out of the art folder",
     "isn't this language's own",
+    "is a copy of",
+    "still a copy of",
+    "2 of 2 done",
     "No picture can put",
     "must be the same bytes",
     "no one picture can match",

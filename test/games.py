@@ -29,6 +29,7 @@ class Game:
         self.editions = {name: some_of(rng, expansions) for name in some_of(rng, ["classic", "voyage", "big"])}
         self.screens = {name: some_of(rng, resolutions) for name in some_of(rng, ["phone", "desk", "tv"])}
         self.priority = rng.sample(AXES, 3)
+        self.translated_from = {}
         self.views = list(itertools.product(self.languages, self.editions, self.screens))
 
         self.in_play = sorted({name for names in self.editions.values() for name in names})
@@ -56,12 +57,24 @@ class Game:
         partner.update(back=partner["back"] or card["back"], hidden_deck=card["hidden_deck"])
         self.cards.insert(rng.randint(0, len(self.cards)), partner)
 
+    def add_sources(self, rng):
+        """Has most languages translated from another, and some sides' words be the same in a few."""
+        names = rng.sample(list(self.languages), len(self.languages))
+        entries = [(name, rng.choice([names[at], *names[: at + 1]])) for at, name in enumerate(names[1:])]
+        self.translated_from = dict(some_of(rng, entries, least=rng.choice([0, len(entries), len(entries)])))
+        for side in some_of(rng, ["face", "back"], least=0):
+            for card in self.cards:
+                listed = some_of(rng, names, least=0) if card[side] and card["text"] in (side, "yes") else []
+                card[side + "_same_in"] = rng.choice([";", " ; ", ";;"]).join(listed)
+
     def write(self):
         order = dict(languages=self.languages, editions=self.editions, screens=self.screens)
         if self.shared:
             order["shared"] = self.shared
         if self.priority != AXES:
             order["priority"] = self.priority
+        if self.translated_from:
+            order["translated_from"] = self.translated_from
         with open("order.json", "w") as file:
             json.dump(order, file)
         with open("cards.csv", "w") as file:
@@ -116,6 +129,14 @@ def build_art(rng, places):
     if rng.random() < 0.15 and os.path.isdir("art/" + top):
         os.rename("art/" + top, f"art/{top}-v2")
         os.symlink(top + "-v2", "art/" + top)
+
+
+def redraw_some(rng, paths):
+    """Gives some files other bytes, of several sizes, so that not every picture is a copy."""
+    for path in paths:
+        if os.path.getsize("art/" + path) > 0 and rng.random() < 0.5:
+            with open("art/" + path, "w") as file:
+                file.write(rng.choice(["z", "zz", "xx", path[:2], path]))
 
 
 def add_entry(rng, kind, places, files):

@@ -59,7 +59,7 @@ def combinations(game):
 
 
 def resolve(wanted):
-    """Maps each of these combinations to its result, where it was found, and its file."""
+    """Maps each of these combinations to its result, where it was found, and its file, copy or not."""
     names = names_by_file()
 
     @functools.cache
@@ -81,6 +81,41 @@ def resolve(wanted):
         key: next(filter(None, (judge(path, has_text and key[2]) for path in paths)), ("absent", "", ""))
         for key, (has_text, paths) in wanted.items()
     }
+
+
+def sources(game, language):
+    source = game.translated_from.get(language)
+    return [source, *sources(game, source)] if source else []
+
+
+def originals(game, results):
+    """Maps each combination that `resolve` passes with a copy to that copy's original."""
+    contents = {}
+    for names in names_by_file().values():
+        with open("art/" + names[0]) as file:
+            contents.update(dict.fromkeys(names, file.read()))
+
+    cards = {card["card"]: card for card in game.cards}
+    found = {}
+    for key in passing(results):
+        card, side, language = cards[key[0]], key[1], key[2]
+        listed = {name.strip() for name in card.get(side + "_same_in", "").split(";")}
+        chain = [language, *sources(game, language)]
+        matches = [
+            [name for name in contents if name.startswith(source + "/") and contents[name] == contents[results[key][2]]]
+            for source in chain[1:]
+        ]
+        is_copy = any(names and not listed >= set(chain[: at + 1]) for at, names in enumerate(matches))
+        if is_copy and card["text"] in (side, "yes"):
+            found[key] = min([*filter(None, matches)][-1], key=os.fsencode)
+    return found
+
+
+def survey(game):
+    """Resolves every combination, with the copies untranslated. Also returns their originals."""
+    results = resolve(combinations(game))
+    copied = originals(game, results)
+    return results | {key: ("untranslated", results[key][1], "") for key in copied}, copied
 
 
 def passing(results):

@@ -42,7 +42,20 @@ def check_summary(game, results, line):
     )
 
 
-def check_missing(game, results, lines):
+def check_translations(game, results, lines):
+    expected = []
+    for language in filter(game.translated_from.get, game.languages):
+        by_side = {}
+        for key, (has_text, _) in model.combinations(game).items():
+            if has_text and key[2] == language:
+                by_side.setdefault(key[:2], set()).add(results[key][0])
+        done = sum(words == {"ok"} for words in by_side.values())
+        copied = sum("untranslated" in words for words in by_side.values())
+        expected.append(f"{language} from {game.translated_from[language]}: {done} of {len(by_side)} done, {copied} still copied")
+    assert lines == expected
+
+
+def check_missing(game, results, originals, lines):
     """Each missing combination is listed once, under its own cause, and no other is."""
     cards = {card["card"]: card for card in game.cards}
     expected = []
@@ -54,6 +67,7 @@ def check_missing(game, results, lines):
             "not_a_file": f"{subject} isn't a regular file",
             "outside": f"{path} leads out of the art folder",
             "wrong_language": f"it bears text, and {subject} isn't this language's own",
+            "untranslated": f"it bears text, and {subject} is a copy of {originals.get((card, side, *view))}",
         }
         if result != "ok":
             expected.append((f"{card}, {side}: {causes[result]}", tuple(view)))
@@ -175,13 +189,15 @@ def check_work(jobs, lines):
     assert listed == expected
 
 
-def check(game, results, jobs, report):
+def check(game, results, originals, jobs, report):
     found = sections(report)
     summary = next(iter(found))
     assert found.pop(summary) == []
     check_summary(game, results, summary)
+    assert "Translations" not in list(found)[1:]
+    check_translations(game, results, found.pop("Translations", []))
     check_work(jobs, found.pop("Work list, by how many combinations each picture puts right", []))
-    check_missing(game, results, found.pop("Missing combinations", []))
+    check_missing(game, results, originals, found.pop("Missing combinations", []))
     check_decks(game, results, found.pop("Hidden decks", []))
     check_shared_faces(game, results, found.pop("Faces shared between expansions", []))
     check_no_quiet_crossing(game, results, found.get("Links into another language", []))
