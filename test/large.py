@@ -1,5 +1,5 @@
 #!/usr/bin/env python3
-"""Surveys a large game, first with no art and then with the work list done.
+"""Surveys a large game, with no art, with the work list done, and then as translations.
 
 It has 12 languages, 4 editions and 4 screens. An argument sets the number of cards.
 """
@@ -54,3 +54,19 @@ for job in jobs:
 summary = f"PASSED. Combinations missing: 0 of {total}. Hidden decks failing: 0 of 10."
 assert run("report", 0)[0] == summary
 assert len(run("combinations", 0)) == 1 + total
+
+# Each language is translated from the one before. Every picture is the same, so all are copies.
+order["translated_from"] = dict(zip(LANGUAGES[1:], LANGUAGES))
+with open("order.json", "w") as file:
+    json.dump(order, file)
+with_text = CARDS // 2
+lines = run("report", 1)
+assert lines[0].startswith(f"FAILED. Combinations missing: {with_text * 11 * 4 * 4} of {total}.")
+assert lines[3] == f"  de from en: 0 of {with_text} done, {with_text} still copied"
+
+# Now no two are alike, but they all have one size, as uncompressed pictures do.
+for number, job in enumerate(jobs):
+    if job["for"].startswith("face"):
+        with open("art/" + job["picture"], "w") as file:
+            file.write(f"{number:9}")
+assert run("report", 0)[0] == summary
