@@ -48,18 +48,34 @@ pub type Advice =
 
 // `matches` says which pictures would do for each deck. The advice keeps its order.
 pub fn advise(matches: Map<Text, Match>) -> List<Advice> {
-  var matchable = List<Text>(), together = Match.any_picture
-  for deck, found in matches {
-    if found is :no_picture { continue }
-    matchable.push(deck)
-    together = together.narrowed_by(found)
+  // No artist is asked to match different backs with one picture, even across decks.
+  claim every a, first in matches {
+    every b, second in matches {
+      if result.has(:must_match(a)) and result.has(:must_match(b)) {
+        first is not :no_picture and first.narrowed_by(second) is not :no_picture
+      }
+    }
   }
 
+  // A request is only withheld if it can't be met, by itself or along with the others.
+  claim every deck, found in matches {
+    result.has(:cannot_match(deck)) == (found is :no_picture)
+      and result.has(:must_match(deck)) == (found is not :no_picture and not has_a_clash(matches))
+  }
+
+  matchable = matches.keys().filter(deck => matches[deck] is not :no_picture)
+  is_possible = backs_agree(matches)
   var advice = List<Advice>()
   for deck, found in matches {
+    invariant every other, wanted in matches {
+      advice.has(:cannot_match(other)) == (not _rest.has(other) and wanted is :no_picture)
+        and advice.has(:must_match(other))
+          == (not _rest.has(other) and wanted is not :no_picture and is_possible)
+    }
+
     if found is :no_picture {
       advice.push(:cannot_match(deck))
-    } else if together is not :no_picture {
+    } else if is_possible {
       advice.push(:must_match(deck))
     } else if deck == matchable[0] {
       advice.push(:needs_separate(matchable))
@@ -67,6 +83,34 @@ pub fn advise(matches: Map<Text, Match>) -> List<Advice> {
   }
 
   advice
+}
+
+fn backs_agree(matches: Map<Text, Match>) -> Bool {
+  claim result == not has_a_clash(matches)
+
+  var first: Digest? = none
+  for _, found in matches {
+    invariant every deck, seen in matches {
+      if not _rest.has(deck) and seen is :only(digest) { first == digest }
+    }
+
+    invariant if first is some(digest) {
+      any _, seen in matches { seen == :only(digest) }
+    }
+
+    :only(digest) = found else continue
+    if first is none { first = digest }
+    if first != digest { return false }
+  }
+
+  true
+}
+
+// Whether two decks each have one back to match, and those differ.
+spec fn has_a_clash(matches: Map<Text, Match>) -> Bool {
+  any _, first in matches {
+    any _, second in matches { first is :only(a) and second is :only(b) and a != b }
+  }
 }
 
 // The files whose digests `check_all` needs.

@@ -77,6 +77,20 @@ pub fn gather<E>(
     }
   }
 
+  // Of the sides that would pass, just those with a copy are untranslated.
+  claim if succeeds {
+    every found in result.resolved {
+      copies.is_marked_rightly(found, fallbacks.views, result.digests)
+    }
+  }
+
+  // No side passes with a copy that went unread.
+  claim if succeeds {
+    every found in result.resolved {
+      copies.is_shown_to_differ(art, found, fallbacks.views, result.digests)
+    }
+  }
+
   // The survey passes exactly when nothing is missing, and no back gives a card away.
   claim if succeeds {
     result.passes() == every a in result.resolved {
@@ -123,6 +137,13 @@ pub fn gather<E>(
 
   var resolved = survey.resolve_all(art, fallbacks, sides)
 
+  files = decks.back_files(resolved).union(copies.files_to_compare(art, fallbacks.views, resolved))
+  digests = Map.of(files.keys(), file => (file, read_digest(file, digest_of)))
+  prove every file in files { digests.has(file) }
+  spec unmarked = resolved
+  originals = copies.mark_untranslated(edit resolved, fallbacks.views, digests)
+  proof copies.passes_were_compared(art, fallbacks.views, unmarked, resolved, digests)
+
   // A picture is on its own trail, so it counts as used along with the links that lead to it.
   prove every found in resolved {
     every lookup in found.lookups {
@@ -130,13 +151,11 @@ pub fn gather<E>(
     }
   }
 
-  files = decks.back_files(resolved).union(copies.files_to_compare(art, fallbacks.views, resolved))
-  digests = Map.of(files.keys(), file => (file, read_digest(file, digest_of)))
-  originals = copies.mark_untranslated(edit resolved, fallbacks.views, digests)
   hidden_decks = decks.check_all(resolved, fallbacks.views.size, digests)
   shared_faces = faces.find_shared(sides, fallbacks.views)
   names = PictureNames(sides)
   noticed = notices.find(art, fallbacks, resolved, names)
+  proof notices.shown_pictures_are_used(art, fallbacks, resolved, names, noticed)
   work_list = work.plan(art, fallbacks, resolved, Places(resolved, fallbacks.views, names))
   Findings {
     fallbacks,

@@ -185,3 +185,37 @@ fn unused_pictures(
     )
     .map(path => Unused { path, is_shadowed: searched.has(path) })
 }
+
+// A search stops at the first thing that it finds, even if that won't do, so that isn't unused.
+pub proof fn shown_pictures_are_used(
+  art: Tree,
+  fallbacks: Fallbacks,
+  resolved: [Resolved],
+  names: PictureNames,
+  noticed: Notices,
+) {
+  require noticed.unused == unused_pictures(art, fallbacks, resolved, names)
+  require every found in resolved { survey.follows_the_rules(art, fallbacks, found) }
+  claim if noticed.unused is some(pictures) {
+    every unused in pictures {
+      every found in resolved {
+        every at, view in fallbacks.views {
+          if found.outcomes[at] is not none
+              and survey.first_found(view, found.lookups) is some(folder) {
+            found.lookups[folder].target != :outside
+              and not found.lookups[folder].trail.has(unused.path)
+          }
+        }
+      }
+    }
+  }
+
+  prove every found in resolved {
+    every at, view in fallbacks.views {
+      if found.outcomes[at] is not none
+          and survey.first_found(view, found.lookups) is some(folder) {
+        stops_in(found, fallbacks.views.size, folder)
+      }
+    }
+  }
+}

@@ -36,6 +36,7 @@ pub fn resolve_all(art: Tree, fallbacks: Fallbacks, sides: [Side]) -> List<Resol
   claim every at, side in sides { result[at] == resolve(art, fallbacks, side) }
   claim every at, side in sides { result[at].side == side }
   claim every found in result { follows_the_rules(art, fallbacks, found) }
+  claim every found in result { is_unmarked(found) }
   claim every found in result {
     every at, folder in fallbacks.folders {
       found.lookups[at] == art.look_up(path_in(folder, found.side))
@@ -76,7 +77,7 @@ fn resolve(art: Tree, fallbacks: Fallbacks, side: Side) -> Resolved {
     }
   }
 
-  claim follows_the_rules(art, fallbacks, result)
+  claim follows_the_rules(art, fallbacks, result) and is_unmarked(result)
 
   lookups = fallbacks.folders.map(folder => art.look_up(path_in(folder, side)))
   outcomes = fallbacks.views.map(view => {
@@ -143,6 +144,11 @@ pub spec fn follows_the_rules(art: Tree, fallbacks: Fallbacks, found: Resolved) 
     }
 }
 
+// Whether nothing has been called a copy yet.
+pub spec fn is_unmarked(found: Resolved) -> Bool {
+  every outcome in found.outcomes { outcome is not some(:missing(:blocked(_, :untranslated))) }
+}
+
 // The first folder in a view's search where the name leads to something.
 pub spec fn first_found(view: View, lookups: [Lookup]) -> Size? {
   view.search.first_where(at => at < lookups.size and lookups[at].target is not :nothing)
@@ -159,7 +165,9 @@ spec fn is_outcome_of(
   match lookups[folder].target {
     :picture(file) if has_text and not is_only_in(art, file, view.language) =>
       outcome == :missing(:blocked(folder, :wrong_language))
+    // `copies.is_marked_rightly` says which of the two it is.
     :picture(file) => outcome == :picture(folder, file)
+      or (has_text and outcome == :missing(:blocked(folder, :untranslated)))
     :placeholder(_) => outcome == :missing(:blocked(folder, :placeholder))
     :folder(_) | :special(_) => outcome == :missing(:blocked(folder, :not_a_file))
     :outside => outcome == :missing(:blocked(folder, :outside))
