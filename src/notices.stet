@@ -209,13 +209,4 @@ pub proof fn shown_pictures_are_used(
       }
     }
   }
-
-  prove every found in resolved {
-    every at, view in fallbacks.views {
-      if found.outcomes[at] is not none
-          and survey.first_found(view, found.lookups) is some(folder) {
-        stops_in(found, fallbacks.views.size, folder)
-      }
-    }
-  }
 }

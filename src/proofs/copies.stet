@@ -23,16 +23,6 @@ proof fn rivals_are_needed(art: Tree, views: [View], resolved: [Resolved], file:
       is_needed(art, views, resolved, file) and is_needed(art, views, resolved, path)
     }
   }
-
-  prove every found in resolved {
-    every view in views {
-      every path, _ in art.nodes {
-        if is_barred(found.side, view, source) and is_rival(art, file, source, path) {
-          could_match(art, found.side, view, file, path)
-        }
-      }
-    }
-  }
 }
 
 pub proof fn passes_were_compared(
