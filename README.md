@@ -1,9 +1,9 @@
 # card-art
 
 Works out which picture each card of a digital board game gets in every language, edition and
-screen size. It lists what's missing, checks the backs of hidden decks, notices links into another
-language, empty placeholders, unused pictures and faces that are shared between expansions, and
-gives artists a work list.
+screen size. It lists what's missing or was copied but never translated, checks the backs of hidden
+decks, notices links into another language, empty placeholders, unused pictures and faces that are
+shared between expansions, and gives artists a work list.
 
     stet release -o out/card-art
     out/card-art example/cards.csv example/fallbacks.json example/art
@@ -38,6 +38,7 @@ columns may have the same heading.
 | `face`, `back` | the pictures' file names. `back` may be blank |
 | `text` | which sides bear text: `face`, `back`, `yes` for both, or `no` or blank |
 | `hidden_deck` | the name of its hidden deck, or blank. A deck that only one card names is refused |
+| `face_same_in`, `back_same_in` | the languages in which that side's words are the same as their source's, as in `es; pt`. These two columns may be left out |
 
 **The fallback order** gives the folders that the game tries for each name, best first:
 
@@ -53,7 +54,37 @@ The game tries every resolution before the next expansion, and every expansion b
 language. That's `"priority": ["language", "edition", "screen"]`, which you can add and reorder.
 NOTES.md has the finer rules.
 
+## Copies that were never translated
+Add this to the fallback order if Spanish is translated from English, and Portuguese from Spanish:
+
+    "translated_from": { "es": "en", "pt": "es" }
+
+Portuguese's *sources* are then es and en. A side with text is missing, as `untranslated`, if its
+file has the same bytes as any regular file in a source's folder, used or not. Say that Feast is the
+only card, and its English picture has been copied to es/ and translated in pt/:
+
+    FAILED. Combinations missing: 1 of 3. Hidden decks failing: 0 of 0.
+
+    Translations
+      es from en: 0 of 1 done, 1 still copied
+      pt from es: 1 of 1 done, 0 still copied
+
+    Work list, by how many combinations each picture puts right
+      1  es/base/1x/feast.png  (face of Feast)
+           still a copy of en/base/1x/feast.png
+
+    Missing combinations
+      Feast, face: it bears text, and es/base/1x/feast.png is a copy of en/base/1x/feast.png
+        in es: classic/phone
+
+Where the words really are the same, as on a card called Taxi, list the language in `face_same_in`
+or `back_same_in`. With `pt`, Portuguese may match Spanish. With `es; pt`, both may match English
+too. That never excuses a link or a fallback into another language.
+
 ## What it can't tell you
+- Copies are found by their bytes, and not by their words. So a copy passes if its bytes have
+  changed, as when it's exported again, or if its original's have, or if it came from a folder that
+  isn't a source's. It also passes once its original is deleted, even one that's listed as unused.
 - A deck's name that's misspelled in the same way on two or more cards still makes a separate deck.
   Check the names under `Hidden decks`.
 - The survey can't tell whether a shared face is meant, as in a reprint. It names the cards under
@@ -68,7 +99,8 @@ the art folder. They end at the findings that get printed, and the exit code. Mo
 | Proved, for any such input | Where the proof stops, and tests take over |
 |-|-|
 | Each side of each card has exactly one outcome, a picture or "missing", in each language, edition and screen that has the card. It comes from the first folder in the search where the name leads to something. A picture is always a regular file that isn't empty. With no link on the way, a picture or a placeholder is always found, and an absent name leads to nothing. | Putting the search in order, joining a folder and a picture's name, and where a symbolic link leads. |
-| A side with text passes with that picture exactly when all of the file's names in the art folder, hard links included, are in its own language's folder. A side without text always does. | Which file a symbolic link leads to. |
+| A side with text passes with that picture exactly when all of the file's names in the art folder, hard links included, are in its own language's folder, and it isn't untranslated. A side without text always does. | Which file a symbolic link leads to. |
+| A side with text that would otherwise pass is untranslated exactly when its file has the digest of one that was read in a source that the card list doesn't excuse. Before it passes, every regular file of its size in those sources has been read. A file is picked to be read for this only if its size could make such a match. | Working out each language's sources, reading the two columns, taking a file's SHA-256, which original is named, and the counts under `Translations`. |
 | A hidden deck passes exactly when, in each of those settings, its cards all have backs with one digest. Each digest was asked for by that back's own file. | Reading the file and taking its SHA-256. |
 | No survey is made, so none passes, with a hidden deck that only one card names. | Reading each card's deck from the CSV, which card the refusal names, and that other lists are accepted. |
 | A card is noticed for its face exactly when some edition has both it and a card of a different expansion with that face. | Putting those cards into the report's lines. |
@@ -76,18 +108,20 @@ the art folder. They end at the findings that get printed, and the exit code. Mo
 | A file that a combination stops at is never called unused, even if it's in the wrong language. Nothing is, while a search stops at a link out of the art folder. | That the links on the way to that file are all found, so that they aren't called unused either. |
 | Every empty picture is noticed, even behind a link. So is every symbolic link that breaks, leaves the art folder, or leads from inside one top folder to something inside another that isn't shared. | Where those links lead, the notices of hard links and of links such as de -> en, and which other names than the cards' own are pictures. |
 | Each count on the work list is the number of missing combinations that would reach that picture first and could use it, less those of the lines above. None is 0, and no other picture that may be asked for would do better in its turn. What's left over is just what no such picture can put right. | Where a new file would be reached through a link, which new folders would stop a search, the order of equal counts, the cards that a job names, and its warnings. |
-| In any group of settings, a digest matches a deck exactly when it's that of every back that the deck's cards pass with there. | Which settings a job's caution asks about, and choosing its words from the answer. |
+| In any group of settings, a digest matches a deck exactly when it's that of every back that the deck's cards pass with there. | Which settings a job's caution asks about. |
+| A job never asks for a match with two decks that call for different backs. If none of its decks clash in that way, it asks for each that some picture can match. | Gathering what each of the job's decks calls for, the caution that stands in for requests that clash, and the wording. |
 
 The compiler checks that the program only reads files. At run time it can read only the three paths
-that it's given, and it checks that a back is still the file that was listed as it hashes it.
+that it's given, and it checks that a file is still the one that was listed as it hashes it.
 Nothing is proved about panics, time or memory.
 
 Listing the folder, all that's printed and the rest of reading the inputs are only tested.
 test/against_kernel.py builds random games on the real disk, each with its own languages, editions,
-screens, decks and links. It compares each section of the report, and both sheets, with a model that
-leaves the links to Linux. It also supplies each picture to check the counts, and deletes the unused
-ones to see that the game opens the same files.
+screens, decks, sources and links. It compares each section of the report, and both sheets, with a
+model that leaves the links to Linux. It also supplies each picture to check the counts, and deletes
+the unused ones to see that the game opens the same files.
 
 With 5,000 two-sided cards in 192 settings, or 1.9 million combinations, a survey takes about 2 s
 and 0.75 GB. If every picture is missing, it takes 5 s and 1.9 GB. That's with 208 folders to search,
-and memory grows with the cards times the folders.
+and memory grows with the cards times the folders. Looking for copies among 30,000 small pictures of
+one size adds under 1 s. Large ones were hashed at about 0.7 GB a second, a piece at a time.
