@@ -1,16 +1,13 @@
 # Notes
 
 ## Open questions about the spec
-- **Should a job that replaces a symbolic link to a copy say `still a copy of`?** Taken as no. The
-  ticket gives that caution to a job that replaces the file, and this one leaves the file as it is.
-  It says to delete the link, and `Missing combinations` names the original.
-- **What if a source's folder is itself a link, as in en -> en-v2?** Taken as a link that isn't
-  followed, so no copy of its pictures is found. The survey still fails, since that source's own text
-  is missing until the link is replaced by the folder.
-- **What should a job say if matching its deck would make it a copy?** That happens when a back with
-  text shares a deck with a wordless one that has a source's bytes. The ticket takes each new picture
-  to be unlike any other, so the job still asks for the match, and the next survey calls the result
-  untranslated unless `back_same_in` allows it.
+- **With `--language`, should a job warn about another language's text that's missing anyway?** Taken
+  as no. As without the option, the warning counts only combinations that would otherwise be right,
+  and this list puts no other language's right. So an English job says nothing about a German side
+  that has no picture yet, though German will fall back to it.
+- **With `--language`, should a file that only another language needs stop the survey if it can't be
+  read?** Taken as yes, with 2, as before. Every language is still resolved, since the jobs' warnings
+  and the unused pictures depend on them all.
 
 ## Rules that must always hold
 1. A card marked as bearing text never passes with another language's picture, even through a link.
@@ -24,6 +21,7 @@
 9. When cards of different expansions have one face in the same edition, the report names them all.
 10. No job tells an artist to match several different backs with one picture, even across decks.
 11. A side with text never passes with a copy of a source's picture, unless the card list allows it.
+12. In a survey of one language, each of its combinations has the same result as in a survey of all.
 
 ## Other rules
 - An edition is a list of expansion folders. It has the cards of those expansions, and looks for
@@ -39,6 +37,8 @@
   So does one that's hard-linked to a name outside the art folder, even if en/ links out to that name.
 - A copy has the same bytes as any regular file at any depth in a source's folder, whether or not
   that's used or named like a picture. Links in that folder aren't followed.
+- If any source's folder is itself a symbolic link, even a broken one, the survey stops with 2 and
+  names that folder. It does so whichever language is asked for.
 - Only a side that would otherwise pass is untranslated. The search stops at the copy, and a back
   that's untranslated fails its deck.
 - A copy's original is in the furthest source that has its bytes, and is the first such path in byte
@@ -49,8 +49,8 @@
   its own sources.
 - `face_same_in` and `back_same_in` are refused if an entry isn't a language, or is for a side that
   has no text or isn't there. Listing a language that has no source is allowed, and changes nothing.
-- If a language's folder is a link, as in de -> de-v2, its text is missing until the link is replaced
-  by the folder.
+- If the folder of a language that's no source is a link, as in de -> de-v2, its text is missing until
+  the link is replaced by the folder.
 - A link that dangles or loops counts as absent, so the game falls back past it.
 - A folder, pipe or device with a picture's name stops the search, and the combination is missing.
 - So does a link that leaves the art folder, since what's out there isn't surveyed. An absolute link
@@ -87,7 +87,8 @@
   folder out for every card's jobs, and what only such a picture could put right is left over until
   that's mended.
 - Between equal counts, the picture that spoils the fewest combinations comes first, then the one
-  that's earliest in the fallback orders, and then the first by name.
+  that's earliest in the fallback orders, and then the first by name. With `--language`, a picture in
+  a shared folder comes ahead of all that.
 - A job has a caution for each hidden deck that its count includes a back of. It goes by the backs
   that the deck's cards pass with today, in just the settings where the count includes one. If those
   aren't all the same bytes, it says that no one picture can match them. Otherwise it asks for a match.
@@ -95,10 +96,23 @@
   all the same bytes, one caution stands for them all, where the first stood. It says that each deck
   needs a separate picture, and names them all, even one that has no back to go by yet.
 - A job that replaces a file that's untranslated in some combination first says what it's a copy of.
+  One that replaces only a symbolic link to that file doesn't, since the file stays.
+- A job asks for a match with its deck even if that would make it a copy, as when a wordless back has
+  a source's bytes. The next survey calls the result untranslated, unless `back_same_in` allows it.
 - A job warns if it replaces a symbolic link, or a file with another name anywhere on the disk.
 - A job warns if another language's text would fall back to it. The next survey lists the remedy.
 - Under `Translations`, a side with text is done if it passes in every edition and screen that has it
   in that language, and still copied if it's untranslated in any.
+- `--language` is refused unless it's exactly one of `languages`. A mistake in the card list or the
+  fallback order is refused first, whichever language it concerns.
+- With `--language`, the summary, the exit code, `Translations`, `Missing combinations`, `Hidden decks`
+  and the combinations sheet cover only that language. The work list puts right and counts only its
+  combinations, but a job's warning counts any language's, and no job may stop any language's search.
+- With `--language`, links, placeholders and unused pictures are listed only if they're in its own
+  folder or any shared one, or are a link that stands for one of those. A symbolic link goes by where
+  it is, and a line of hard links by any of its names. If de links to de-v2, what's in de-v2 is left out.
+- With `--language`, a picture that only another language shows is still used, and the report still
+  can't tell what's unused while another language's search stops at a link out of the art folder.
 - If any folder can't be listed, or a hidden deck's back or a file that's needed to find copies can't
   be read or is seen to change, the survey stops with 2 and gives no verdict.
 - A CSV cell that a spreadsheet would run as a formula gets a `'` in front.

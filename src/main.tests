@@ -538,7 +538,6 @@ test "a job that replaces a copy names its original" with scenarios {
   })
 }
 
-// NOTES.md asks the owner about this.
 test "a job that replaces only a link to a copy doesn't call it one" with scenarios {
   with_feast(() => {
     write_file("art/es/base/1x/old.png", "Feast")
