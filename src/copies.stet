@@ -8,6 +8,13 @@ import ./fallbacks { View }
 import ./survey { Resolved }
 import ./tree { Tree, is_in_folder, top_folder }
 
+// The first source whose folder is itself a link. No copy of what's behind it would be found.
+pub fn linked_source(art: Tree, views: [View]) -> Text? {
+  views
+    .flat_map(view => view.sources)
+    .first_where(source => art.nodes.get(source) is some(:link(_)))
+}
+
 // The sources whose files this side's picture mustn't match, nearest first. The card list excuses a
 // source only if it lists every language on the way there.
 fn barred_sources(side: Side, view: View) -> [Text] {

@@ -6,6 +6,7 @@ import cli
 import io
 import printf
 import ./cards
+import ./copies
 import ./disk { ArtFolder }
 import ./fallbacks { Mistake }
 import ./findings { Findings }
@@ -63,6 +64,11 @@ fn run(options: Options) -> u8 {
   }
 
   art = ArtFolder.open(options.art.path())
+  if copies.linked_source(art.tree, order.views) is some(source) {
+    folder = "{options.art.text().trim_suffix("/")}/{source}"
+    fail Mistake { message: "{folder}: a source's folder can't be a symbolic link" }
+  }
+
   found = findings.gather(art.tree, order, sides, file => art.digest(file))
   print(found, options.print) catch e {
     return complain(3, "the output is incomplete: {e.unquoted()}")

@@ -432,6 +432,20 @@ test "a link in a source's folder isn't followed to an original" with scenarios 
   })
 }
 
+test "a source's folder that's a link is refused, wherever it leads" with scenarios {
+  pictures: List<(Str, Str)> = [
+    ("v2/base/1x/feast.png", "Feast"),
+    ("pt/base/1x/feast.png", "Feast"),
+  ]
+  with_own_game("Feast,base,feast.png,,face,", translated_order, pictures, () => {
+    source = each("en", "es")
+    target: Path = each("v2", "gone", "/mnt/art")
+    main_host().run_function(() => file_details.make_symlink(target, "art/{source}"))
+    expect run_command(command + each("", "/"))
+      == refusal("art/{source}: a source's folder can't be a symbolic link")
+  })
+}
+
 test "a file that can't be read stops the survey only if it could be a match" with scenarios {
   with_feast(() => {
     write_file("art/es/base/1x/feast.png", "Fiesta")
@@ -498,6 +512,7 @@ test "a language may match a source only if every one on the way is listed" with
 test "the card list doesn't excuse a link into another language" with scenarios {
   with_feast(() => {
     write_file("cards.csv", long_heading + "Feast,base,feast.png,,face,,es,")
+    write_file("order.json", translated_order.replace(`"pt": "es"`, `"pt": "en"`))
     main_host().run_function(() => file_details.make_symlink("en", "art/es"))
     expect run_command("{command} --print combinations").stdout
       .contains("Feast,face,es,classic,phone,wrong_language,es/base/1x/feast.png,\n")
@@ -547,6 +562,23 @@ test "a job that replaces only a link to a copy doesn't call it one" with scenar
              delete the link first, or saving will overwrite another picture
 
       """)
+  })
+}
+
+test "a job asks to match its deck, even if that would make it a copy" with scenarios {
+  rows = "Feast,base,a.png,text.png,back,events\nRaid,base,a.png,plain.png,,events"
+  pictures: List<(Str, Str)> = [
+    ("en/base/1x/a.png", "a"),
+    ("en/base/1x/text.png", "Event"),
+    ("en/base/1x/plain.png", "Event"),
+  ]
+  with_own_game(rows, translated_order, pictures, () => {
+    expect run_command("{command} --print work").stdout.contains(
+      "1,es/base/1x/text.png,back of Feast,must be the same bytes as the other backs in events\n"
+    )
+    write_file("art/es/base/1x/text.png", "Event")
+    expect run_command("{command} --print combinations").stdout
+      .contains("Feast,back,es,classic,phone,untranslated,")
   })
 }
 

@@ -43,6 +43,19 @@ def check_lone_cards(rng, game):
     return refusals
 
 
+def check_linked_sources(game):
+    """A source whose folder is a link is refused, until nothing is translated from it."""
+    refusals = ""
+    while linked := model.linked_sources(game):
+        done = attempt("report")
+        problem = f"art/{linked[0]}: a source's folder can't be a symbolic link"
+        assert (done.returncode, done.stdout, done.stderr) == (2, "", f"card-art: {problem}\n")
+        refusals += done.stderr
+        game.translated_from = {name: source for name, source in game.translated_from.items() if source != linked[0]}
+        game.write()
+    return refusals
+
+
 def check_combinations(game, results):
     exit_code, sheet = run("combinations")
     rows = list(csv.reader(sheet.splitlines()))[1:]
@@ -196,6 +209,7 @@ def check(seed):
     if rng.random() < 0.6:
         game.add_sources(rng)
         game.write()
+        refusals += check_linked_sources(game)
     if game.translated_from:
         games.redraw_some(rng, sorted(min(names) for names in model.names_by_file().values()))
     results, originals = model.survey(game)
@@ -211,6 +225,7 @@ def check(seed):
 # A check shows nothing unless some game gives it something to look at.
 never_seen = {
     "no other card is in its hidden deck",
+    "can't be a symbolic link",
     "PASSED",
     "FAILED. Combinations missing: 0 ",
     "failing: 2 of 3",

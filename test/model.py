@@ -88,6 +88,10 @@ def sources(game, language):
     return [source, *sources(game, source)] if source else []
 
 
+def linked_sources(game):
+    return [source for language in game.languages for source in sources(game, language) if os.path.islink("art/" + source)]
+
+
 def originals(game, results):
     """Maps each combination that `resolve` passes with a copy to that copy's original."""
     contents = {}
