@@ -8,7 +8,7 @@ fn survey_of(rows: Str, files: [(Str, Str)]) -> (Findings, List<Text>) {
   sides = cards.parse(long_heading + rows, order)
   contents = Map.of_pairs(copy files)
   var opened = List<Text>()
-  found = findings.gather(tree_with_sizes(files), order, sides, file => {
+  found = findings.gather(tree_with_sizes(files), order, sides, none, file => {
     opened.push(file)
     sha256.sha256(contents[file])
   })

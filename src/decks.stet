@@ -27,7 +27,7 @@ pub data Deck {
   matches: List<Match>,  // for each view, with the backs that the cards pass with there
 }
 
-pub fn Deck.passes(self) -> Bool { not @fails_in.has(true) }
+pub fn Deck.passes_in(self, views: [Size]) -> Bool { views.all(view => not @fails_in[view]) }
 
 // Which pictures would match every back that the deck's cards pass with in these views.
 pub fn Deck.match_in(self, views: [Size]) -> Match {

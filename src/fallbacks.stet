@@ -19,11 +19,19 @@ pub fn View.includes(self, expansion: Text?) -> Bool {
   if expansion is some(name) { @expansions.has(name) } else { true }
 }
 
+// Whether a survey of this language covers it. With none, a survey covers every language.
+pub fn View.is_for(self, language: Text?) -> Bool { language is none or language == @language }
+
 pub data Fallbacks {
   languages: List<Text>,
   shared: List<Text>,   // top folders that belong to no language
   folders: List<Text>,  // each LANGUAGE/EXPANSION/RESOLUTION that some view tries
   views: List<View>,
+}
+
+// The positions of the views that a survey of this language covers.
+pub fn Fallbacks.views_for(self, language: Text?) -> List<Size> {
+  List.filled_by(@views.size, at => Size(at)).filter(at => @views[at].is_for(language))
 }
 
 type Axis = language | edition | screen

@@ -11,6 +11,8 @@ import ./work { Job, Places, WorkList }
 
 pub data Findings {
   fallbacks: Fallbacks,
+  language: Text?,      // the one that was asked for, or none for them all
+  covered: List<Size>,  // the views that the verdict is about, as positions in `Fallbacks.views`
   resolved: List<Resolved>,
   digests: Map<Text, Digest>,  // of the hidden decks' backs and possible copies, by real path
   originals: Map<Text, Text>,  // of each file that's untranslated in some combination
@@ -20,11 +22,13 @@ pub data Findings {
   work: WorkList,
 }
 
-// `digest_of` reads the file at a real path.
+// Every view is resolved, whichever language is asked for, since another may use that one's
+// pictures. `digest_of` reads the file at a real path.
 pub fn gather<E>(
   art: Tree,
   take fallbacks: Fallbacks,
   sides: [Side],
+  take language: Text?,
   digest_of: fn(Str) -> Digest fails E,
 ) -> Findings {
   // The findings are about just these cards, this fallback order and this art folder.
@@ -91,13 +95,16 @@ pub fn gather<E>(
     }
   }
 
-  // The survey passes exactly when nothing is missing, and no back gives a card away.
+  // The survey passes exactly when nothing is missing, and no back gives a card away, in the
+  // language that was asked for.
   claim if succeeds {
     result.passes() == every a in result.resolved {
       every view, outcome in a.outcomes {
-        outcome is not some(:missing(_)) and every b in result.resolved {
-          if a.side.hidden_deck is not none and a.side.hidden_deck == b.side.hidden_deck {
-            decks.look_alike(outcome, b.outcomes[view], result.digests)
+        if language is none or language == fallbacks.views[view].language {
+          outcome is not some(:missing(_)) and every b in result.resolved {
+            if a.side.hidden_deck is not none and a.side.hidden_deck == b.side.hidden_deck {
+              decks.look_alike(outcome, b.outcomes[view], result.digests)
+            }
           }
         }
       }
@@ -157,8 +164,11 @@ pub fn gather<E>(
   noticed = notices.find(art, fallbacks, resolved, names)
   proof notices.shown_pictures_are_used(art, fallbacks, resolved, names, noticed)
   work_list = work.plan(art, fallbacks, resolved, Places(resolved, fallbacks.views, names))
+  covered = fallbacks.views_for(language)
   Findings {
     fallbacks,
+    language,
+    covered,
     resolved,
     digests,
     originals,
@@ -174,11 +184,13 @@ fn read_digest<E>(file: Str, digest_of: fn(Str) -> Digest fails E) -> Digest { d
 
 // Notices alone don't fail a survey.
 pub fn Findings.passes(self) -> Bool {
-  claim result
-    == (@decks.all(deck => deck.fails_in.all(has_failed => not has_failed))
-      and @resolved.all(side => side.outcomes.all(outcome => outcome is not some(:missing(_)))))
+  claim result == every view in @covered {
+    @decks.all(deck => deck.fails_in.get(view) == false)
+      and @resolved.all(side => side.outcomes.get(view) is not some(some(:missing(_))))
+  }
 
-  @decks.all(deck => deck.passes()) and @resolved.all(side => side.missing_count() == 0)
+  @decks.all(deck => deck.passes_in(@covered))
+    and @resolved.all(side => side.missing_count(@covered) == 0)
 }
 
 // Says what a job's picture is for, as in "face of Storm".

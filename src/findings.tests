@@ -17,7 +17,7 @@ fn linked_backs() -> Tree {
 
 test "each hidden back's real file is read once, and no other is" {
   var asked = List<Text>()
-  found = gather(linked_backs(), small_game(), sides_of(card_list), file => {
+  found = gather(linked_backs(), small_game(), sides_of(card_list), none, file => {
     asked.push(file)
     [u8(file.size); 32]
   })
@@ -27,7 +27,7 @@ test "each hidden back's real file is read once, and no other is" {
 }
 
 test "there's no verdict if a back can't be read" {
-  expect gather(linked_backs(), small_game(), sides_of(card_list), file => {
+  expect gather(linked_backs(), small_game(), sides_of(card_list), none, file => {
     if file == "store/22.png" { fail Unreadable {} }
     [0; 32]
   }) fails Unreadable {}

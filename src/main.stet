@@ -1,4 +1,4 @@
-// card-art CARDS FALLBACKS ART [--print WHAT]
+// card-art CARDS FALLBACKS ART [--print WHAT] [--language NAME]
 //
 // Exits with 0 if the art passes, 1 if it doesn't, 2 if it couldn't be surveyed, and 3 if output
 // was lost.
@@ -22,12 +22,17 @@ data Options {
   fallbacks: cli.File,      // the fallback order, as JSON
   art: cli.File,            // the folder that holds LANGUAGE/EXPANSION/RESOLUTION/
   print: Output = :report,  // what to print: all but the report are CSV
+  language: Text?,          // survey only this language
 }
 
 type Output = report | work | combinations
 
 Options is cli.Cli {
-  cards as "CARDS", fallbacks as "FALLBACKS", art as "ART", print as "--print"
+  cards as "CARDS",
+  fallbacks as "FALLBACKS",
+  art as "ART",
+  print as "--print",
+  language as "--language NAME"
 }
 
 fn mistake_in(file: cli.File, mistake: Mistake) -> Mistake {
@@ -36,14 +41,14 @@ fn mistake_in(file: cli.File, mistake: Mistake) -> Mistake {
 
 fn run(options: Options) -> u8 {
   // What's surveyed is what was read, and the exit code and the output are that survey's.
-  claim before findings.gather(listed, given_order, given_sides, _) {
+  claim before findings.gather(listed, given_order, given_sides, _, _) {
     (last fallbacks.parse returned parsed and parsed == given_order)
       and (last cards.parse returned listed_sides and listed_sides == given_sides)
       and any ArtFolder.open returned opened { identical(opened.tree, listed) }
   }
 
   // No survey is made, so none passes, with a hidden deck that only one card names.
-  claim before findings.gather(_, _, given_sides, _) {
+  claim before findings.gather(_, _, given_sides, _, _) {
     every side in given_sides { not cards.is_alone_in_deck(side, given_sides) }
   }
 
@@ -63,13 +68,17 @@ fn run(options: Options) -> u8 {
     fail mistake_in(options.cards, mistake)
   }
 
+  if options.language is some(name) and not order.languages.has(name) {
+    fail Mistake { message: "--language: \"{name}\" isn't one of {order.languages.join(", ")}" }
+  }
+
   art = ArtFolder.open(options.art.path())
   if copies.linked_source(art.tree, order.views) is some(source) {
     folder = "{options.art.text().trim_suffix("/")}/{source}"
     fail Mistake { message: "{folder}: a source's folder can't be a symbolic link" }
   }
 
-  found = findings.gather(art.tree, order, sides, file => art.digest(file))
+  found = findings.gather(art.tree, order, sides, options.language, file => art.digest(file))
   print(found, options.print) catch e {
     return complain(3, "the output is incomplete: {e.unquoted()}")
   }

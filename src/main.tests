@@ -441,7 +441,7 @@ test "a source's folder that's a link is refused, wherever it leads" with scenar
     source = each("en", "es")
     target: Path = each("v2", "gone", "/mnt/art")
     main_host().run_function(() => file_details.make_symlink(target, "art/{source}"))
-    expect run_command(command + each("", "/"))
+    expect run_command(command + each("", "/", " --language en", " --language pt"))
       == refusal("art/{source}: a source's folder can't be a symbolic link")
   })
 }
@@ -730,6 +730,161 @@ test "a language may match any that isn't its source, and keeps its place" with 
 
         """,
     }
+  })
+}
+
+// French is finished. Spanish has a copy and a placeholder.
+fn with_unfinished_spanish(scene: fn()) {
+  rows = """
+    Feast,base,feast.png,,face,
+    Raid,base,raid.png,,face,
+    Storm,base,storm.png,,face,
+    Harbour,base,harbour.png,,no,
+    """
+  order = """
+    \{
+      "languages": \{
+        "en": ["en", "common"], "fr": ["fr", "common", "en"], "es": ["es", "common", "en"]
+      },
+      "shared": ["common"],
+      "editions": \{ "classic": ["base"] },
+      "screens": \{ "phone": ["1x", "2x"], "desk": ["2x"] },
+      "translated_from": \{ "fr": "en", "es": "en" }
+    }
+    """
+  pictures: List<(Str, Str)> = [
+    ("common/base/2x/harbour.png", "boats"),
+    ("en/base/2x/feast.png", "FEAST"),
+    ("en/base/2x/raid.png", "RAID"),
+    ("en/base/2x/storm.png", "STORM"),
+    ("fr/base/2x/feast.png", "REPAS"),
+    ("fr/base/2x/raid.png", "RAZZIA"),
+    ("fr/base/2x/storm.png", "ORAGE"),
+    ("es/base/2x/feast.png", "FEAST"),
+    ("es/base/2x/raid.png", "ASALTO"),
+    ("es/base/1x/raid.png", ""),
+    ("es/base/2x/storm.png", "TORMENTA"),
+  ]
+  with_own_game(rows, order, pictures, scene)
+}
+
+test "one language's report has only its own missing combinations" with scenarios {
+  with_unfinished_spanish(() => {
+    expect run_command("{command} --language es") == CommandResult {
+      exit_code: 1,
+      stdout: """
+        FAILED for es. Combinations missing: 3 of 8. Hidden decks failing: 0 of 0.
+
+        Translations
+          es from en: 1 of 3 done, 1 still copied
+
+        Work list, by how many combinations each picture puts right
+          2  es/base/2x/feast.png  (face of Feast)
+               still a copy of en/base/2x/feast.png
+          1  es/base/1x/raid.png  (face of Raid)
+
+        Missing combinations
+          Feast, face: it bears text, and es/base/2x/feast.png is a copy of en/base/2x/feast.png
+            in es: classic/phone, classic/desk
+          Raid, face: es/base/1x/raid.png is an empty placeholder
+            in es: classic/phone
+
+        Empty placeholders
+          es/base/1x/raid.png
+
+        """,
+    }
+  })
+}
+
+test "one language's sheet has only its own combinations" with scenarios {
+  with_unfinished_spanish(() => {
+    expect run_command("{command} --print combinations --language fr") == CommandResult {
+      stdout: """
+        card,side,language,edition,screen,result,found_at,file
+        Feast,face,fr,classic,phone,ok,fr/base/2x/feast.png,fr/base/2x/feast.png
+        Feast,face,fr,classic,desk,ok,fr/base/2x/feast.png,fr/base/2x/feast.png
+        Raid,face,fr,classic,phone,ok,fr/base/2x/raid.png,fr/base/2x/raid.png
+        Raid,face,fr,classic,desk,ok,fr/base/2x/raid.png,fr/base/2x/raid.png
+        Storm,face,fr,classic,phone,ok,fr/base/2x/storm.png,fr/base/2x/storm.png
+        Storm,face,fr,classic,desk,ok,fr/base/2x/storm.png,fr/base/2x/storm.png
+        Harbour,face,fr,classic,phone,ok,common/base/2x/harbour.png,common/base/2x/harbour.png
+        Harbour,face,fr,classic,desk,ok,common/base/2x/harbour.png,common/base/2x/harbour.png
+
+        """,
+    }
+  })
+}
+
+test "a deck fails only for the language in which its backs differ" with scenarios {
+  rows = "Feast,base,feast.png,a.png,back,events\nRaid,base,raid.png,b.png,back,events"
+  order = """
+    \{
+      "languages": \{ "en": ["en", "common"], "de": ["de", "common", "en"] },
+      "shared": ["common"],
+      "editions": \{ "classic": ["base"] },
+      "screens": \{ "phone": ["1x"] },
+      "translated_from": \{ "de": "en" }
+    }
+    """
+  pictures: List<(Str, Str)> = [
+    ("common/base/1x/feast.png", "table"),
+    ("common/base/1x/raid.png", "ships"),
+    ("en/base/1x/a.png", "Event"),
+    ("en/base/1x/b.png", "Event"),
+    ("de/base/1x/a.png", "Ereignis"),
+    ("de/base/1x/b.png", "Vorfall"),
+  ]
+  with_own_game(rows, order, pictures, () => {
+    expect run_command("{command} --language en") == CommandResult {
+      stdout: """
+        PASSED for en. Combinations missing: 0 of 4. Hidden decks failing: 0 of 1.
+
+        Hidden decks
+          events (2 cards) passes
+
+        """,
+    }
+
+    expect run_command("{command} --language de") == CommandResult {
+      exit_code: 1,
+      stdout: """
+        FAILED for de. Combinations missing: 0 of 4. Hidden decks failing: 1 of 1.
+
+        Translations
+          de from en: 2 of 2 done, 0 still copied
+
+        Hidden decks
+          events (2 cards) FAILS
+            in de: classic/phone
+              de/base/1x/a.png: Feast
+              de/base/1x/b.png: Raid
+
+        """,
+    }
+  })
+}
+
+test "a name that isn't exactly a language is refused" with scenarios {
+  with_game(() => {
+    name = each("common", "DE", "d", "de-AT", "de/", "en,de", "")
+    expect run_command("{command} --language={name} --print {each(Output.all).name}")
+      == refusal("--language: \"{name}\" isn't one of en, de")
+  })
+}
+
+test "another language's mistake, or a file of its that can't be read, still stops the survey"
+    with scenarios {
+  with_unfinished_spanish(() => {
+    french = "{command} --language fr"
+    main_host().run_function(() => file_details.chmod("art/es/base/2x/feast.png", 0))
+    expect run_command(french) == refusal("art/es/base/2x/feast.png: access is denied")
+    write_file("cards.csv", long_heading + "Harbour,base,harbour.png,,no,,es,")
+    expect run_command(french)
+      == refusal("cards.csv: card Harbour: face_same_in lists es, but it has no text on its face")
+    write_file("order.json", small_order.replace(`["de", "common", "en"]`, `["en"]`))
+    expect run_command("{command} --language en")
+      == refusal("order.json: languages: de doesn't list its own folder")
   })
 }
 

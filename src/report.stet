@@ -34,18 +34,20 @@ fn section(title: Str, lines: [Text]) -> List<Text> {
 }
 
 fn summary(found: Findings) -> Text {
-  total = found.resolved.sum(side => side.outcomes.count(outcome => outcome is not none))
-  missing = found.resolved.sum(side => side.missing_count())
-  failed_decks = found.decks.count(deck => not deck.passes())
+  total = found.resolved.sum(side => found.covered.count(view => side.outcomes[view] is not none))
+  missing = found.resolved.sum(side => side.missing_count(found.covered))
+  failed_decks = found.decks.count(deck => not deck.passes_in(found.covered))
   verdict = if found.passes() { "PASSED" } else { "FAILED" }
-  "{verdict}. Combinations missing: {missing} of {total}. "
+  scope = found.language.map(language => " for {language}") else ""
+  "{verdict}{scope}. Combinations missing: {missing} of {total}. "
     + "Hidden decks failing: {failed_decks} of {found.decks.size}."
 }
 
 // A line for each language with a source, as in "es from en: 2 of 5 done, 1 still copied".
 fn translation_lines(found: Findings) -> List<Text> {
   var views_by_pair = Map<(Text, Text), List<Size>>()
-  for at, view in found.fallbacks.views {
+  for at in found.covered {
+    view = found.fallbacks.views[at]
     source = view.sources.first() else continue
     views_by_pair.get_or_insert((view.language, source), []).push(at)
   }
@@ -86,8 +88,10 @@ fn work_lines(found: Findings) -> List<Text> {
 
 fn missing_lines(found: Findings, resolved: Resolved) -> List<Text> {
   var views_by_gap = Map<Gap, List<Size>>()
-  for view, outcome in resolved.outcomes {
-    if outcome is some(:missing(gap)) { views_by_gap.get_or_insert(gap, []).push(view) }
+  for view in found.covered {
+    if resolved.outcomes[view] is some(:missing(gap)) {
+      views_by_gap.get_or_insert(gap, []).push(view)
+    }
   }
 
   var lines = List<Text>()
@@ -133,13 +137,13 @@ fn view_lines(found: Findings, views: [Size]) -> List<Text> {
 
 fn deck_lines(found: Findings, deck: Deck) -> List<Text> {
   var views_by_backs = Map<List<Text>, List<Size>>()
-  for view, has_failed in deck.fails_in {
-    if has_failed {
+  for view in found.covered {
+    if deck.fails_in[view] {
       views_by_backs.get_or_insert(back_lines(found, deck, view), []).push(view)
     }
   }
 
-  verdict = if deck.passes() { "passes" } else { "FAILS" }
+  verdict = if deck.passes_in(found.covered) { "passes" } else { "FAILS" }
   var lines: List<Text> = ["{deck.name} ({deck.backs.size.with_noun("card", "cards")}) {verdict}"]
   for backs, views in views_by_backs {
     lines.append(view_lines(found, views).map(line => "  {line}"))

@@ -2,7 +2,9 @@ import ./sketch { sides_of, small_game, tree_of }
 
 // Files whose paths are equally long have the same bytes.
 fn report_on(rows: Str, lines: [Str]) -> Text {
-  text(findings.gather(tree_of(lines), small_game(), sides_of(rows), file => [u8(file.size); 32]))
+  text(
+    findings.gather(tree_of(lines), small_game(), sides_of(rows), none, file => [u8(file.size); 32])
+  )
 }
 
 test "notices alone don't fail the survey" {

@@ -24,7 +24,8 @@ pub fn combinations<E>(found: Findings, add: fn([u8]) fails E) {
   sheet.write_row(["card", "side", "language", "edition", "screen", "result", "found_at", "file"])
   for each_side in found.resolved {
     side = each_side.side
-    for at, view in found.fallbacks.views {
+    for at in found.covered {
+      view = found.fallbacks.views[at]
       outcome = each_side.outcomes[at] else continue
       sheet.write_row([
         side.card,

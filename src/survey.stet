@@ -22,8 +22,8 @@ pub data Resolved {
   outcomes: List<Outcome?>,  // for each view, or none where its edition doesn't have the card
 }
 
-pub fn Resolved.missing_count(self) -> Size {
-  @outcomes.count(outcome => outcome is some(:missing(_)))
+pub fn Resolved.missing_count(self, views: [Size]) -> Size {
+  views.count(view => @outcomes[view] is some(:missing(_)))
 }
 
 pub fn Resolved.leads_outside(self) -> Bool {

@@ -319,7 +319,8 @@ fn find_needs(fallbacks: Fallbacks, resolved: [Resolved], places: Places) -> Nee
     )
 
     proof one_more_side(resolved, fallbacks.views, side)
-    if not found.side.has_text and found.missing_count() == 0 { continue }
+    is_ever_missing = found.outcomes.any(outcome => outcome is some(:missing(_)))
+    if not found.side.has_text and not is_ever_missing { continue }
 
     spec earlier = missing_combinations(resolved[..side], fallbacks.views)
     spec numbered_before = numbering
