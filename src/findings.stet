@@ -136,7 +136,7 @@ pub fn gather<E>(
   // The work list's counts are true, the best picture comes first, and none that would help is left
   // out.
   claim if succeeds {
-    missing = work.missing_combinations(result.resolved, fallbacks.views)
+    missing = work.missing_combinations(result.resolved, fallbacks.views, language)
     places = Places(result.resolved, fallbacks.views, PictureNames(sides))
     work.is_best_first(result.work, missing, places)
       and work.is_complete(result.work, missing, places)
@@ -163,7 +163,8 @@ pub fn gather<E>(
   names = PictureNames(sides)
   noticed = notices.find(art, fallbacks, resolved, names)
   proof notices.shown_pictures_are_used(art, fallbacks, resolved, names, noticed)
-  work_list = work.plan(art, fallbacks, resolved, Places(resolved, fallbacks.views, names))
+  work_list =
+    work.plan(art, fallbacks, resolved, Places(resolved, fallbacks.views, names), language)
   covered = fallbacks.views_for(language)
   Findings {
     fallbacks,

@@ -768,7 +768,7 @@ fn with_unfinished_spanish(scene: fn()) {
   with_own_game(rows, order, pictures, scene)
 }
 
-test "one language's report has only its own missing combinations" with scenarios {
+test "one language's report has only its own work and missing combinations" with scenarios {
   with_unfinished_spanish(() => {
     expect run_command("{command} --language es") == CommandResult {
       exit_code: 1,
@@ -810,6 +810,23 @@ test "one language's sheet has only its own combinations" with scenarios {
         Storm,face,fr,classic,desk,ok,fr/base/2x/storm.png,fr/base/2x/storm.png
         Harbour,face,fr,classic,phone,ok,common/base/2x/harbour.png,common/base/2x/harbour.png
         Harbour,face,fr,classic,desk,ok,common/base/2x/harbour.png,common/base/2x/harbour.png
+
+        """,
+    }
+  })
+}
+
+test "one language's work list has wordless art drawn in a shared folder" with scenarios {
+  rows = "Feast,base,feast.png,,face,\nKraken,seas,kraken.png,,no,\nStorm,seas,storm.png,,face,"
+  order = small_order.replace(`["1x", "2x"]`, `["1x", "2x"], "desk": ["2x"]`)
+  with_own_game(rows, order, [("en/base/2x/feast.png", "FEAST")], () => {
+    expect run_command("{command} --language de --print work") == CommandResult {
+      exit_code: 1,
+      stdout: """
+        puts_right,picture,for,caution
+        4,de/base/2x/feast.png,face of Feast,
+        2,common/seas/2x/kraken.png,face of Kraken,
+        2,de/seas/2x/storm.png,face of Storm,
 
         """,
     }

@@ -129,15 +129,22 @@ fn Places.allows(self, path: Str) -> Bool {
 
 pub spec data Combination { found: Resolved, view: View }
 
-pub spec fn missing_combinations(resolved: [Resolved], views: [View]) -> [Combination] {
-  resolved.flat_map(found => missing_in(found, views))
+// Those of this language, or of every language if it's none.
+pub spec fn missing_combinations(
+  resolved: [Resolved],
+  views: [View],
+  language: Text?,
+) -> [Combination] {
+  resolved.flat_map(found => missing_in(found, views, language))
 }
 
-spec fn missing_in(found: Resolved, views: [View]) -> [Combination] {
+spec fn missing_in(found: Resolved, views: [View], language: Text?) -> [Combination] {
   view = views.last() else return []
   at = views.size - 1
   is_missing = found.outcomes.get(at) is some(some(:missing(_)))
-  missing_in(found, views[..at]) + if is_missing { [Combination { found, view }] } else { [] }
+    and (language is none or language == view.language)
+  missing_in(found, views[..at], language)
+    + if is_missing { [Combination { found, view }] } else { [] }
 }
 
 // Whether the game would open a new file at this path before anything that's there today.
@@ -188,19 +195,29 @@ pub spec fn is_complete(list: WorkList, missing: [Combination], places: Places) 
     }
 }
 
-pub fn plan(art: Tree, fallbacks: Fallbacks, resolved: [Resolved], places: Places) -> WorkList {
+// With a language, the list puts only that one right, but still minds what it does to the others.
+pub fn plan(
+  art: Tree,
+  fallbacks: Fallbacks,
+  resolved: [Resolved],
+  places: Places,
+  language: Text?,
+) -> WorkList {
   // The jobs that put the most right come first, and none is pointless.
   claim every at in 1..result.jobs.size {
     result.jobs[at - 1].puts_right >= result.jobs[at].puts_right
   }
 
   claim every job in result.jobs { job.puts_right > 0 }
-  claim is_best_first(result, missing_combinations(resolved, fallbacks.views), places)
-  claim is_complete(result, missing_combinations(resolved, fallbacks.views), places)
+  claim is_best_first(result, missing_combinations(resolved, fallbacks.views, language), places)
+  claim is_complete(result, missing_combinations(resolved, fallbacks.views, language), places)
 
-  needs = find_needs(fallbacks, resolved, places)
+  needs = find_needs(fallbacks, resolved, places, language)
   spots = rate_spots(needs)
-  (picks, is_right) = pick_best_first(spots, needs.missing.size)
+
+  // The other languages aren't counted, so nothing else would get wordless art drawn just once.
+  favored: List<Text> = if language is none { [] } else { fallbacks.shared }
+  (picks, is_right) = pick_best_first(spots, needs.missing.size, favored)
   spoiled = count_spoiled(needs, is_right, picks)
   jobs = picks.map(pick => Job {
     path: needs.paths[pick.spot],
@@ -211,14 +228,15 @@ pub fn plan(art: Tree, fallbacks: Fallbacks, resolved: [Resolved], places: Place
   })
 
   list = WorkList { jobs, left_over: is_right.count(right => not right) }
-  spec missing = missing_combinations(resolved, fallbacks.views)
+  spec missing = missing_combinations(resolved, fallbacks.views, language)
   proof picks_are_best_first(needs, missing, places, spots, picks, list)
   proof picks_are_complete(needs, missing, places, spots, picks, is_right, list)
   list
 }
 
-// Also returns whether the picks put each missing need right.
-fn pick_best_first(spots: [Spot], need_count: Size) -> (List<Pick>, List<Bool>) {
+// Between equal counts, a spot in a `favored` top folder comes first. Also returns whether the
+// picks put each missing need right.
+fn pick_best_first(spots: [Spot], need_count: Size, favored: [Text]) -> (List<Pick>, List<Bool>) {
   proved require every spot in spots {
     every need in spot.fixes { need < need_count }
   }
@@ -251,7 +269,12 @@ fn pick_best_first(spots: [Spot], need_count: Size) -> (List<Pick>, List<Bool>) 
         and (last_count[at] == 0 or waiting[last_count[at]].has(at))
     }
 
-    queue = waiting[count].sorted_by(at => (spots[at].risk, spots[at].distance, spots[at].path[..]))
+    queue = waiting[count].sorted_by(at => {
+      spot = spots[at]
+      is_favored = top_folder(spot.path) is some(folder) and favored.has(folder)
+      (not is_favored, spot.risk, spot.distance, spot.path[..])
+    })
+
     for turn, at in queue {
       invariant each_is_best(spots, picks) and marks_fixed(spots, picks, is_right)
       invariant every other, spot in spots {
@@ -305,8 +328,13 @@ fn link_at(art: Tree, path: Str) -> LinkKind? {
   }
 }
 
-fn find_needs(fallbacks: Fallbacks, resolved: [Resolved], places: Places) -> Needs {
-  claim describes_all(result, missing_combinations(resolved, fallbacks.views), places)
+fn find_needs(
+  fallbacks: Fallbacks,
+  resolved: [Resolved],
+  places: Places,
+  language: Text?,
+) -> Needs {
+  claim describes_all(result, missing_combinations(resolved, fallbacks.views, language), places)
 
   var missing = List<Need>(), at_risk = List<Need>(), numbering = Numbering {}
   for side, found in resolved {
@@ -315,14 +343,14 @@ fn find_needs(fallbacks: Fallbacks, resolved: [Resolved], places: Places) -> Nee
       numbering,
       places,
       missing,
-      missing_combinations(resolved[..side], fallbacks.views),
+      missing_combinations(resolved[..side], fallbacks.views, language),
     )
 
-    proof one_more_side(resolved, fallbacks.views, side)
+    proof one_more_side(resolved, fallbacks.views, language, side)
     is_ever_missing = found.outcomes.any(outcome => outcome is some(:missing(_)))
     if not found.side.has_text and not is_ever_missing { continue }
 
-    spec earlier = missing_combinations(resolved[..side], fallbacks.views)
+    spec earlier = missing_combinations(resolved[..side], fallbacks.views, language)
     spec numbered_before = numbering
     spots_by_folder = numbering.spots_by_folder(found.lookups, places)
     proof numbers_last(numbered_before, numbering, places, missing, earlier)
@@ -331,16 +359,17 @@ fn find_needs(fallbacks: Fallbacks, resolved: [Resolved], places: Places) -> Nee
         numbering,
         places,
         missing,
-        earlier + missing_in(found, fallbacks.views[..at]),
+        earlier + missing_in(found, fallbacks.views[..at], language),
       )
 
       outcome = found.outcomes[at] else continue
       is_missing = outcome is :missing(_)
       if not is_missing and not found.side.has_text { continue }
+      if is_missing and not view.is_for(language) { continue }
 
-      language = if found.side.has_text { some(view.language) } else { none }
+      written_in = if found.side.has_text { some(view.language) } else { none }
       spots = spots_reached(view.search, found.lookups, spots_by_folder)
-      need = Need { side, view: at, language, spots }
+      need = Need { side, view: at, language: written_in, spots }
       proof one_more_need(numbering, places, spots_by_folder, need, Combination { found, view })
       if is_missing { missing.push(need) } else { at_risk.push(need) }
     }
@@ -349,7 +378,12 @@ fn find_needs(fallbacks: Fallbacks, resolved: [Resolved], places: Places) -> Nee
   needs = Needs { missing, at_risk, paths: numbering.positions.keys() }
 
   // A spot's number is its path's position in the list.
-  proof keys_are_paths(numbering, places, needs, missing_combinations(resolved, fallbacks.views))
+  proof keys_are_paths(
+    numbering,
+    places,
+    needs,
+    missing_combinations(resolved, fallbacks.views, language),
+  )
   needs
 }
 

@@ -1,10 +1,15 @@
 import ./sketch { sides_of, small_game, small_order, tree_of }
 
-fn work_for(rows: Str, lines: [Str], order: Fallbacks = small_game()) -> List<Text> {
+fn work_for(
+  rows: Str,
+  lines: [Str],
+  order: Fallbacks = small_game(),
+  language: Text? = none,
+) -> List<Text> {
   sides = sides_of(rows)
   art = tree_of(lines)
   resolved = survey.resolve_all(art, order, sides)
-  list = plan(art, order, resolved, Places(resolved, order.views, PictureNames(sides)))
+  list = plan(art, order, resolved, Places(resolved, order.views, PictureNames(sides)), language)
   var summary = list.jobs.map(job => {
     "{job.puts_right} {job.path}" + if job.spoils > 0 { " spoils {job.spoils}" } else { "" }
   })
@@ -102,4 +107,50 @@ test "a picture that would spoil another language says so" {
   // Only de classic/phone is spoiled, since the second job comes first for de voyage/phone.
   expect work_for("A,,a.png,,yes,", lines, with_watch)
     == ["4 en/base/1x/a.png spoils 1", "1 de/seas/1x/a.png", "1 left over"]
+}
+
+test "one language's list counts only its own combinations, even among those left over" {
+  lines: List<Str> = ["en/base/1x/a.png", "de -> en"]
+  rows = "A,,a.png,,yes,\nB,,b.png,,,"
+  expect work_for(rows, lines, language: "en") == ["2 common/base/1x/b.png"]
+  expect work_for(rows, lines, language: "de") == ["2 common/base/1x/b.png", "2 left over"]
+}
+
+test "a shared picture comes first only between equal counts, and only for one language" {
+  rows = "A,,a.png,,yes,\nB,,b.png,,,\nC,seas,c.png,,,"
+  expect work_for(rows, [], language: "de")
+    == ["2 common/base/1x/b.png", "2 de/base/1x/a.png", "1 common/seas/1x/c.png"]
+
+  english_only = fallbacks.parse(small_order.replace(`, "de": ["de", "common", "en"]`, ""))
+  expect work_for(rows, [], english_only)
+    == ["2 en/base/1x/a.png", "2 en/base/1x/b.png", "1 en/seas/1x/c.png"]
+}
+
+test "one language's list warns of what it would spoil in another" {
+  screen_first = fallbacks.parse(
+    small_order
+      .replace(`"shared"`, `"priority": ["screen", "language", "edition"], "shared"`)
+      .replace(`["1x", "2x"]`, `["1x", "2x"], "watch": ["1x"]`)
+  )
+
+  // German passes on phones. On watches it's missing anyway, which NOTES.md asks the owner about.
+  expect work_for("A,,a.png,,yes,", ["de/base/2x/a.png"], screen_first, "en")
+    == ["4 en/base/1x/a.png spoils 2"]
+}
+
+test "between equal counts for one language, being shared outranks spoiling nothing" {
+  shared_first = fallbacks.parse(
+    small_order.replace(`["de", "common", "en"]`, `["common", "de"]`).replace(`, "2x"`, "")
+  )
+
+  // German tries a broken link for A's text, which a shared picture for B would mend.
+  lines: List<Str> = ["en/base/1x/a.png", "de/base/1x/a.png", "common/base/1x/a.png -> b.png"]
+  expect work_for("A,,a.png,,yes,\nB,,b.png,,,", lines, shared_first, "en")
+    == ["2 common/base/1x/b.png spoils 2"]
+}
+
+test "one language's list asks for no folder that would stop another's search" {
+  // With common/base/1x/a.png, German would find a folder first.
+  expect work_for("A,,a.png,,,", ["de/base/1x/a.png -> ../../../common"], language: "en")
+    == ["2 en/base/1x/a.png"]
 }

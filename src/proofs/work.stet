@@ -124,12 +124,13 @@ spec fn describes_all(needs: Needs, missing: [Combination], places: Places) -> B
     and every at, need in needs.missing { describes(needs.paths, places, need, missing[at]) }
 }
 
-proof fn one_more_side(resolved: [Resolved], views: [View], side: Int) {
+proof fn one_more_side(resolved: [Resolved], views: [View], language: Text?, side: Int) {
   require 0 <= side < resolved.size
-  claim missing_combinations(resolved[..side + 1], views)
-    == missing_combinations(resolved[..side], views) + missing_in(resolved[side], views)
+  claim missing_combinations(resolved[..side + 1], views, language)
+    == missing_combinations(resolved[..side], views, language)
+      + missing_in(resolved[side], views, language)
   claim if every outcome in resolved[side].outcomes { outcome is not some(:missing(_)) } {
-    missing_in(resolved[side], views).size == 0
+    missing_in(resolved[side], views, language).size == 0
   }
 }
 
