@@ -130,7 +130,9 @@ pub fn gather<E>(
   }
 
   claim if succeeds {
-    result.notices == notices.find(art, fallbacks, result.resolved, PictureNames(sides))
+    result.notices
+      == notices.find(art, fallbacks, result.resolved, PictureNames(sides))
+        .for_language(art, fallbacks, language)
   }
 
   // The work list's counts are true, the best picture comes first, and none that would help is left
@@ -165,6 +167,7 @@ pub fn gather<E>(
   proof notices.shown_pictures_are_used(art, fallbacks, resolved, names, noticed)
   work_list =
     work.plan(art, fallbacks, resolved, Places(resolved, fallbacks.views, names), language)
+  listed = noticed.for_language(art, fallbacks, language)
   covered = fallbacks.views_for(language)
   Findings {
     fallbacks,
@@ -175,7 +178,7 @@ pub fn gather<E>(
     originals,
     decks: hidden_decks,
     shared_faces,
-    notices: noticed,
+    notices: listed,
     work: work_list,
   }
 }

@@ -768,6 +768,22 @@ fn with_unfinished_spanish(scene: fn()) {
   with_own_game(rows, order, pictures, scene)
 }
 
+test "a finished language passes while another is unfinished" with scenarios {
+  with_unfinished_spanish(() => {
+    expect run_command("{command} --language fr") == CommandResult {
+      stdout: """
+        PASSED for fr. Combinations missing: 0 of 8. Hidden decks failing: 0 of 0.
+
+        Translations
+          fr from en: 3 of 3 done, 0 still copied
+
+        """,
+    }
+
+    expect run_command(command).exit_code == 1
+  })
+}
+
 test "one language's report has only its own work and missing combinations" with scenarios {
   with_unfinished_spanish(() => {
     expect run_command("{command} --language es") == CommandResult {
@@ -876,6 +892,51 @@ test "a deck fails only for the language in which its backs differ" with scenari
             in de: classic/phone
               de/base/1x/a.png: Feast
               de/base/1x/b.png: Raid
+
+        """,
+    }
+  })
+}
+
+test "one language's notices are of its own folder and the shared ones" with scenarios {
+  rows = "Feast,base,feast.png,,face,\nHarbour,base,001.png,,no,\nKraken,seas,001.png,,no,"
+  order = """
+    \{
+      "languages": \{
+        "en": ["en", "common"], "fr": ["fr", "common", "en"], "fr-CA": ["fr-CA", "common", "en"]
+      },
+      "shared": ["common"],
+      "editions": \{ "voyage": ["seas", "base"] },
+      "screens": \{ "phone": ["1x"] }
+    }
+    """
+  pictures: List<(Str, Str)> = [
+    ("common/seas/1x/001.png", "kraken"),
+    ("common/base/1x/sketch.png", "sketch"),
+    ("common/base/1x/todo.png", ""),
+    ("en/base/1x/feast.png", "Feast"),
+    ("en/base/1x/draft.png", "Draft"),
+    ("en/base/1x/later.png", ""),
+    ("fr/base/1x/feast.png", "Repas"),
+    ("fr/base/1x/brouillon.png", "Brouillon"),
+    ("fr-CA/base/1x/feast.png", ""),
+    ("fr-CA/base/1x/essai.png", "Essai"),
+    ("old/base/1x/feast.png", "Old"),
+  ]
+  with_own_game(rows, order, pictures, () => {
+    expect run_command("{command} --language fr") == CommandResult {
+      stdout: """
+        PASSED for fr. Combinations missing: 0 of 3. Hidden decks failing: 0 of 0.
+
+        Faces shared between expansions
+          001.png: Harbour (base), Kraken (seas)
+
+        Empty placeholders
+          common/base/1x/todo.png
+
+        Unused pictures
+          common/base/1x/sketch.png
+          fr/base/1x/brouillon.png
 
         """,
     }

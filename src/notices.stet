@@ -74,6 +74,30 @@ pub fn find(art: Tree, fallbacks: Fallbacks, resolved: [Resolved], names: Pictur
   notices
 }
 
+// Keeps what's in this language's own folder or a shared one, or everything if it's none.
+pub fn Notices.for_language(self, art: Tree, fallbacks: Fallbacks, language: Text?) -> Notices {
+  own = language else return self
+  folders = fallbacks.shared + [own]
+  Notices {
+    crossing_links: @crossing_links.filter(link => is_within(art, folders, link.path)),
+    crossing_hard_links: @crossing_hard_links.filter(
+      names => names.any(name => is_within(art, folders, name))
+    ),
+    broken_links: @broken_links.filter(link => is_within(art, folders, link.path)),
+    outside_links: @outside_links.filter(link => is_within(art, folders, link.path)),
+    placeholders: @placeholders.filter(path => is_within(art, folders, path)),
+    unused: @unused.map(
+      pictures => pictures.filter(unused => is_within(art, folders, unused.path))
+    ),
+  }
+}
+
+// Whether a path is in one of these top folders, or is a link that stands for one.
+fn is_within(art: Tree, folders: [Text], path: Str) -> Bool {
+  (top, rest) = path.cut('/')
+  folders.has(top) and (rest is not none or art.nodes.get(path) is some(:link(_)))
+}
+
 // A top folder that the fallback order doesn't name may be a language too, so only a shared one is
 // a safe place to lead.
 fn crosses(art: Tree, fallbacks: Fallbacks, link: Str, destination: Str) -> Bool {

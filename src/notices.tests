@@ -115,3 +115,58 @@ test "a link out that the game never reaches doesn't hide the unused pictures" {
   expect notices_of(["en/base/1x/a.png", "en/base/2x/a.png -> /mnt/a.png", "en/old.png"]).unused
     == [Unused { path: "en/old.png", is_shadowed: false }]
 }
+
+fn notices_for(language: Str, lines: [Str]) -> Notices {
+  notices_of(lines).for_language(tree_of(lines), small_game(), language)
+}
+
+test "one language's symbolic links go by where they are" {
+  expect notices_for("de", [
+    "en/notes",
+    "de/notes",
+    "de/english -> ../en/notes",
+    "en/german -> ../de/notes",
+    "common/english -> ../en/notes",
+    "de/broken -> ../en/gone",
+    "en/broken -> ../de/gone",
+    "de/vendor -> /mnt",
+    "de-AT/vendor -> /mnt",
+    "de/x.png -> ../common/todo",
+    "common/todo empty",
+    "en/x.png -> ../common/todo",
+  ])
+    == Notices {
+      crossing_links: [
+        Link { path: "de/english", to: "en/notes" },
+        Link { path: "common/english", to: "en/notes" },
+      ],
+      broken_links: [Link { path: "de/broken", to: "../en/gone" }],
+      outside_links: [Link { path: "de/vendor", to: "/mnt" }],
+      placeholders: ["de/x.png"],
+    }
+}
+
+test "one language's links include those that stand for its folder or a shared one" {
+  lines: List<Str> = ["en/notes", "de -> en", "common -> gone", "de-AT -> gone"]
+  broken_links: List<Link> = [Link { path: "common", to: "gone" }]
+  expect notices_for("de", lines)
+    == Notices { crossing_links: [Link { path: "de", to: "en" }], broken_links }
+  expect notices_for("en", lines) == Notices { broken_links }
+}
+
+test "one language's hard links go by any of their names" {
+  lines: List<Str> = ["en/a", "de/a = en/a", "en/b", "common/b = en/b", "en/c", "old/c = en/c"]
+  expect notices_for("de", lines).crossing_hard_links == [["en/a", "de/a"], ["en/b", "common/b"]]
+
+  // A file called de isn't German's folder.
+  expect notices_for("de", ["en/a", "de = en/a"]) == Notices {}
+}
+
+test "a picture that only another language shows isn't called unused" {
+  lines: List<Str> = ["de/base/1x/a.png", "de/a.png", "en/base/1x/a.png -> ../../../de/a.png"]
+  expect notices_for("de", lines + ["de/base/1x/b.png", "common/base/1x/b.png"]).unused == []
+
+  // English may be led back in, to de/a.png.
+  expect notices_for("de", ["de/base/1x/a.png", "de/a.png", "en -> /mnt/en"])
+    == Notices { unused: none }
+}
