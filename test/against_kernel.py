@@ -19,13 +19,15 @@ import report
 from model import passing, real
 
 
-def attempt(output):
+def attempt(output, language=None):
     command = [os.environ["PROGRAM"], "cards.csv", "order.json", "art", "--print", output]
+    if language:
+        command += ["--language", language]
     return subprocess.run(command, capture_output=True, text=True, timeout=60)
 
 
-def run(output):
-    done = attempt(output)
+def run(output, language=None):
+    done = attempt(output, language)
     assert done.stderr == "", done.stderr
     return done.returncode, done.stdout
 
@@ -43,11 +45,11 @@ def check_lone_cards(rng, game):
     return refusals
 
 
-def check_linked_sources(game):
+def check_linked_sources(rng, game):
     """A source whose folder is a link is refused, until nothing is translated from it."""
     refusals = ""
     while linked := model.linked_sources(game):
-        done = attempt("report")
+        done = attempt("report", rng.choice([None, *game.languages]))
         problem = f"art/{linked[0]}: a source's folder can't be a symbolic link"
         assert (done.returncode, done.stdout, done.stderr) == (2, "", f"card-art: {problem}\n")
         refusals += done.stderr
@@ -56,13 +58,13 @@ def check_linked_sources(game):
     return refusals
 
 
-def check_combinations(game, results):
-    exit_code, sheet = run("combinations")
+def check_combinations(game, results, language):
+    exit_code, sheet = run("combinations", language)
     rows = list(csv.reader(sheet.splitlines()))[1:]
     assert rows == [[*key, *result] for key, result in results.items()]
     decks = model.deck_failures(game, results)
     assert exit_code == (len(passing(results)) < len(results) or any(decks.values()))
-    assert run("report")[0] == run("work")[0] == exit_code
+    assert run("report", language)[0] == run("work", language)[0] == exit_code
 
 
 def folders_above(place):
@@ -123,7 +125,7 @@ def check_copy_caution(results, originals, job):
     assert [caution for caution in cautions if "a copy" in caution] == cautions[: len(expected)] == expected
 
 
-def check_work(game, results, originals, jobs):
+def possible_fixes(game, results):
     """Tries a picture in every place, to see what it would really put right."""
     wanted = model.combinations(game)
     missing = set(results) - passing(results)
@@ -141,13 +143,23 @@ def check_work(game, results, originals, jobs):
                     continue  # The game would no longer fall back past that name.
                 after = model.resolve({key: wanted[key] for key in missing})
             fixes[place] = {key for key in missing if after[key][2] == place}
+    return fixes
 
+
+def check_work(game, results, originals, fixes, jobs, text, language):
+    covered = model.for_language(results, language)
+    missing = set(covered) - passing(results)
+    others_missing = set(results) - set(covered) - passing(results)
     for job in jobs:
         path = "art/" + job["picture"]
         is_link = os.path.islink(path) or (os.path.isfile(path) and os.stat(path).st_nlink > 1)
         assert ("delete the link first" in job["caution"]) == is_link
         fixed = fixes[job["picture"]] & missing
         assert int(job["puts_right"]) == len(fixed) == max(len(keys & missing) for keys in fixes.values())
+        if language:
+            tied = [place for place, keys in fixes.items() if len(keys & missing) == len(fixed)]
+            shared = [place for place in tied if "/" in place and place.split("/")[0] in game.shared]
+            assert job["picture"] in (shared or tied)
         check_deck_cautions(game, results, job, fixed)
         check_copy_caution(results, originals, job)
         missing -= fixed
@@ -155,13 +167,13 @@ def check_work(game, results, originals, jobs):
         named = [(card, side) for side, cards in purposes for card in cards.split(", ")]
         assert sorted(named) == sorted({key[:2] for key in fixed})
     assert not any(keys & missing for keys in fixes.values())
-    left_over = re.search(r"No picture can put (\d+)", run("report")[1])
+    left_over = re.search(r"No picture can put (\d+)", text)
     assert len(missing) == (int(left_over[1]) if left_over else 0)
 
     # Doing the whole list leaves wrong only what it said that it couldn't mend, or would spoil.
     with supplied([job["picture"] for job in jobs]):
         after, _ = model.survey(game)
-    spoiled = [after[key][1] for key in set(after) - passing(after) - missing]
+    spoiled = [after[key][1] for key in set(after) - passing(after) - missing - others_missing]
     warned = sum(int(count) for job in jobs for count in re.findall(r"language in (\d+)", job["caution"]))
     assert len(spoiled) == warned, spoiled
 
@@ -209,24 +221,30 @@ def check(seed):
     if rng.random() < 0.6:
         game.add_sources(rng)
         game.write()
-        refusals += check_linked_sources(game)
+        refusals += check_linked_sources(rng, game)
     if game.translated_from:
         games.redraw_some(rng, sorted(min(names) for names in model.names_by_file().values()))
     results, originals = model.survey(game)
-    check_combinations(game, results)
-    jobs = list(csv.DictReader(run("work")[1].splitlines()))
-    text = run("report")[1]
-    report.check(game, results, originals, jobs, text)
-    check_work(game, results, originals, jobs)
+    fixes = possible_fixes(game, results)
+    reports = ""
+    for language in [None, rng.choice(list(game.languages))]:
+        check_combinations(game, model.for_language(results, language), language)
+        jobs = list(csv.DictReader(run("work", language)[1].splitlines()))
+        text = run("report", language)[1]
+        report.check(game, results, originals, jobs, text, language)
+        check_work(game, results, originals, fixes, jobs, text, language)
+        reports += text
     check_unused(game)
-    return refusals + text
+    return refusals + reports
 
 
 # A check shows nothing unless some game gives it something to look at.
 never_seen = {
     "no other card is in its hidden deck",
     "can't be a symbolic link",
-    "PASSED",
+    "PASSED.",
+    "PASSED for",
+    "FAILED for",
     "FAILED. Combinations missing: 0 ",
     "failing: 2 of 3",
     ") passes",

@@ -30,11 +30,11 @@ with open("cards.csv", "w") as file:
 os.mkdir("art")
 
 
-def run(output, exit_code):
+def run(output, exit_code, *options):
     started = time.monotonic()
-    command = [os.environ["PROGRAM"], "cards.csv", "order.json", "art", "--print", output]
+    command = [os.environ["PROGRAM"], "cards.csv", "order.json", "art", "--print", output, *options]
     done = subprocess.run(command, stdout=subprocess.PIPE, text=True, timeout=300)
-    print(f"{output}: {time.monotonic() - started:.1f} s")
+    print(output, *options, f"took {time.monotonic() - started:.1f} s")
     assert done.returncode == exit_code, done.returncode
     return done.stdout.splitlines()
 
@@ -46,6 +46,11 @@ assert sum(int(job["puts_right"]) for job in jobs) == total
 
 # Each back and each wordless face is drawn once, and each face with text once in each language.
 assert len(jobs) == 20 + CARDS // 2 + CARDS // 2 * 12
+
+# One language's list has the same shared pictures, and its own.
+french = {job["picture"] for job in csv.DictReader(run("work", 1, "--language", "fr"))}
+assert french == {job["picture"] for job in jobs if job["picture"].startswith(("common/", "fr/"))}
+
 for job in jobs:
     os.makedirs(os.path.dirname("art/" + job["picture"]), exist_ok=True)
     with open("art/" + job["picture"], "w") as file:
@@ -54,6 +59,7 @@ for job in jobs:
 summary = f"PASSED. Combinations missing: 0 of {total}. Hidden decks failing: 0 of 10."
 assert run("report", 0)[0] == summary
 assert len(run("combinations", 0)) == 1 + total
+assert len(run("combinations", 0, "--language", "fr")) == 1 + total // 12
 
 # Each language is translated from the one before. Every picture is the same, so all are copies.
 order["translated_from"] = dict(zip(LANGUAGES[1:], LANGUAGES))
@@ -63,6 +69,7 @@ with_text = CARDS // 2
 lines = run("report", 1)
 assert lines[0].startswith(f"FAILED. Combinations missing: {with_text * 11 * 4 * 4} of {total}.")
 assert lines[3] == f"  de from en: 0 of {with_text} done, {with_text} still copied"
+assert run("report", 0, "--language", "en")[0].startswith(f"PASSED for en. Combinations missing: 0 of {total // 12}.")
 
 # Now no two are alike, but they all have one size, as uncompressed pictures do.
 for number, job in enumerate(jobs):

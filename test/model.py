@@ -126,6 +126,19 @@ def passing(results):
     return {key for key, result in results.items() if result[0] == "ok"}
 
 
+def for_language(results, language):
+    """Keeps this language's combinations, or all of them if it's None."""
+    return {key: result for key, result in results.items() if language in (None, key[2])}
+
+
+def concerns(game, language, path):
+    """Whether a survey of this language, or of all if it's None, lists a notice about this path."""
+    if language is None:
+        return True
+    folders = [language, *game.shared]
+    return any(path.startswith(folder + "/") for folder in folders) or (path in folders and os.path.islink("art/" + path))
+
+
 def lone_cards(game):
     """The cards that are the only ones to name their hidden decks."""
     decks = [card["hidden_deck"] for card in game.cards]

@@ -32,19 +32,20 @@ def views_in(line):
     return [(language, *name.split("/")) for name in names.split(", ")]
 
 
-def check_summary(game, results, line):
+def check_summary(game, results, language, line):
     missing = len(results) - len(passing(results))
     decks = model.deck_failures(game, results)
     failing = sum(1 for views in decks.values() if views)
+    scope = f" for {language}" if language else ""
     assert line == (
-        f"{'FAILED' if missing or failing else 'PASSED'}. Combinations missing: {missing} of {len(results)}. "
+        f"{'FAILED' if missing or failing else 'PASSED'}{scope}. Combinations missing: {missing} of {len(results)}. "
         f"Hidden decks failing: {failing} of {len(decks)}."
     )
 
 
-def check_translations(game, results, lines):
+def check_translations(game, results, languages, lines):
     expected = []
-    for language in filter(game.translated_from.get, game.languages):
+    for language in filter(game.translated_from.get, languages):
         by_side = {}
         for key, (has_text, _) in model.combinations(game).items():
             if has_text and key[2] == language:
@@ -108,11 +109,12 @@ def check_shared_faces(game, results, lines):
     assert lines == [f"{face}: {', '.join(cards)}" for face, cards in expected.items()]
 
 
-def expected_notices(game):
+def expected_notices(game, language):
     crossing, broken, outside, placeholders = [], [], [], []
     folders = [entry.name for entry in os.scandir("art") if entry.is_dir(follow_symlinks=False)]
     tops = [*folders, *game.languages, *game.shared]
-    for path in model.entries():
+    listed = [path for path in model.entries() if model.concerns(game, language, path)]
+    for path in listed:
         if os.path.islink("art/" + path):
             held = f"{path} -> {os.readlink('art/' + path)}"
             start, end = path.split("/")[0], real(path).split("/")[0]
@@ -126,7 +128,7 @@ def expected_notices(game):
             placeholders.append(path)
     for names in model.names_by_file().values():
         tops = {name.split("/")[0] for name in names}
-        if len(tops) > 1 and tops & set(game.languages):
+        if len(tops) > 1 and tops & set(game.languages) and set(names) & set(listed):
             crossing.append(" = ".join(sorted(names)) + " (hard links)")
     return {
         "Links into another language": crossing,
@@ -151,7 +153,7 @@ def with_names_sorted(line):
     return " = ".join(sorted(names.split(" = "))) + marker
 
 
-def check_unused(game, results, lines):
+def check_unused(game, results, language, lines):
     """A name is unused if it leads to a picture, and the game never opens it or a link to it."""
 
     def links_from(path):
@@ -175,7 +177,7 @@ def check_unused(game, results, lines):
     assert sorted(lines) == sorted(
         path + " (something else always comes first)" * (path in searched)
         for path in model.entries()
-        if is_filled(path) and model.is_picture(game, path) and path not in used
+        if is_filled(path) and model.is_picture(game, path) and path not in used and model.concerns(game, language, path)
     )
 
 
@@ -189,19 +191,21 @@ def check_work(jobs, lines):
     assert listed == expected
 
 
-def check(game, results, originals, jobs, report):
+def check(game, results, originals, jobs, report, language):
+    covered = model.for_language(results, language)
     found = sections(report)
     summary = next(iter(found))
     assert found.pop(summary) == []
-    check_summary(game, results, summary)
+    check_summary(game, covered, language, summary)
     assert "Translations" not in list(found)[1:]
-    check_translations(game, results, found.pop("Translations", []))
+    check_translations(game, covered, [language] if language else game.languages, found.pop("Translations", []))
     check_work(jobs, found.pop("Work list, by how many combinations each picture puts right", []))
-    check_missing(game, results, originals, found.pop("Missing combinations", []))
-    check_decks(game, results, found.pop("Hidden decks", []))
+    check_missing(game, covered, originals, found.pop("Missing combinations", []))
+    check_decks(game, covered, found.pop("Hidden decks", []))
     check_shared_faces(game, results, found.pop("Faces shared between expansions", []))
-    check_no_quiet_crossing(game, results, found.get("Links into another language", []))
-    for title, expected in expected_notices(game).items():
+    if language is None:
+        check_no_quiet_crossing(game, results, found.get("Links into another language", []))
+    for title, expected in expected_notices(game, language).items():
         assert sorted(map(with_names_sorted, found.pop(title, []))) == sorted(expected), title
-    check_unused(game, results, found.pop("Unused pictures", []))
+    check_unused(game, results, language, found.pop("Unused pictures", []))
     assert not found
