@@ -10,6 +10,10 @@ import ./tree { Tree, is_in_folder, top_folder }
 
 // The first source whose folder is itself a link. No copy of what's behind it would be found.
 pub fn linked_source(art: Tree, views: [View]) -> Text? {
+  claim (result is none) == every view in views {
+    every source in view.sources { art.nodes.get(source) is not some(:link(_)) }
+  }
+
   views
     .flat_map(view => view.sources)
     .first_where(source => art.nodes.get(source) is some(:link(_)))

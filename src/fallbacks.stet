@@ -31,6 +31,11 @@ pub data Fallbacks {
 
 // The positions of the views that a survey of this language covers.
 pub fn Fallbacks.views_for(self, language: Text?) -> List<Size> {
+  claim every at in result { at < @views.size }
+  claim every at, view in @views {
+    result.has(at) == (language is none or language == view.language)
+  }
+
   List.filled_by(@views.size, at => Size(at)).filter(at => @views[at].is_for(language))
 }
 

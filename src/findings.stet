@@ -1,4 +1,6 @@
 // All that a survey found, which the report and the sheets are written from.
+part proofs/findings
+
 import ./cards { Facing, PictureNames, Side }
 import ./copies
 import ./decks { Deck, Digest }
@@ -36,6 +38,14 @@ pub fn gather<E>(
     result.fallbacks == fallbacks and result.resolved.map(found => found.side) == sides
   }
 
+  // They cover just the views of the language that was asked for.
+  claim if succeeds {
+    result.language == language and every at, view in fallbacks.views {
+      result.covered.has(at) == (language is none or language == view.language)
+    }
+  }
+
+  // Each outcome follows the same rules, whichever language that is.
   claim if succeeds {
     every found in result.resolved {
       survey.follows_the_rules(art, fallbacks, found) and every at, folder in fallbacks.folders {
@@ -98,17 +108,7 @@ pub fn gather<E>(
   // The survey passes exactly when nothing is missing, and no back gives a card away, in the
   // language that was asked for.
   claim if succeeds {
-    result.passes() == every a in result.resolved {
-      every view, outcome in a.outcomes {
-        if language is none or language == fallbacks.views[view].language {
-          outcome is not some(:missing(_)) and every b in result.resolved {
-            if a.side.hidden_deck is not none and a.side.hidden_deck == b.side.hidden_deck {
-              decks.look_alike(outcome, b.outcomes[view], result.digests)
-            }
-          }
-        }
-      }
-    }
+    if result.passes() returns verdict { verdict == is_ready_for(result, language) }
   }
 
   // A picture that the game shows, even in the wrong language, is never called unused. Nor is a
@@ -152,6 +152,7 @@ pub fn gather<E>(
   spec unmarked = resolved
   originals = copies.mark_untranslated(edit resolved, fallbacks.views, digests)
   proof copies.passes_were_compared(art, fallbacks.views, unmarked, resolved, digests)
+  prove every found in resolved { copies.is_marked_rightly(found, fallbacks.views, digests) }
 
   // A picture is on its own trail, so it counts as used along with the links that lead to it.
   prove every found in resolved {
@@ -169,7 +170,7 @@ pub fn gather<E>(
     work.plan(art, fallbacks, resolved, Places(resolved, fallbacks.views, names), language)
   listed = noticed.for_language(art, fallbacks, language)
   covered = fallbacks.views_for(language)
-  Findings {
+  gathered = Findings {
     fallbacks,
     language,
     covered,
@@ -181,6 +182,28 @@ pub fn gather<E>(
     notices: listed,
     work: work_list,
   }
+
+  proof passing_is_being_ready(gathered)
+  gathered
+}
+
+spec fn is_ready_for(found: Findings, language: Text?) -> Bool {
+  every at, view in found.fallbacks.views {
+    if language is none or language == view.language { is_ready(found, at) }
+  }
+}
+
+// Whether nothing is missing in this view, and no back gives a card away.
+spec fn is_ready(found: Findings, view: Int) -> Bool {
+  every a in found.resolved {
+    a.outcomes.get(view) is some(outcome)
+      and outcome is not some(:missing(_))
+      and every b in found.resolved {
+        if a.side.hidden_deck is not none and a.side.hidden_deck == b.side.hidden_deck {
+          b.outcomes.get(view) is some(other) and decks.look_alike(outcome, other, found.digests)
+        }
+      }
+  }
 }
 
 // A claim can't name the calls of a callback, so they go through this.
@@ -188,10 +211,7 @@ fn read_digest<E>(file: Str, digest_of: fn(Str) -> Digest fails E) -> Digest { d
 
 // Notices alone don't fail a survey.
 pub fn Findings.passes(self) -> Bool {
-  claim result == every view in @covered {
-    @decks.all(deck => deck.fails_in.get(view) == false)
-      and @resolved.all(side => side.outcomes.get(view) is not some(some(:missing(_))))
-  }
+  claim result == passes_where_covered(self)
 
   @decks.all(deck => deck.passes_in(@covered))
     and @resolved.all(side => side.missing_count(@covered) == 0)

@@ -52,6 +52,18 @@ fn run(options: Options) -> u8 {
     every side in given_sides { not cards.is_alone_in_deck(side, given_sides) }
   }
 
+  // The language that's surveyed is the one that was asked for, and is one of the game's.
+  claim before findings.gather(_, given_order, _, language, _) {
+    language == options.language and if language is some(name) { given_order.languages.has(name) }
+  }
+
+  // No survey is made while a link hides a source's pictures.
+  claim before findings.gather(listed, given_order, _, _, _) {
+    every view in given_order.views {
+      every source in view.sources { listed.nodes.get(source) is not some(:link(_)) }
+    }
+  }
+
   claim before print(printed, _) {
     last findings.gather returned gathered and identical(gathered, printed)
   }

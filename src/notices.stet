@@ -2,7 +2,7 @@
 import ./cards { PictureNames }
 import ./fallbacks { Fallbacks }
 import ./survey { Resolved }
-import ./tree { FileId, Tree, is_in_folder }
+import ./tree { FileId, Tree, is_in_folder, top_folder }
 
 // A symbolic link, and the real path that it leads to or, if it leads to none, the target it holds.
 pub data Link { path: Text, to: Text }
@@ -76,26 +76,59 @@ pub fn find(art: Tree, fallbacks: Fallbacks, resolved: [Resolved], names: Pictur
 
 // Keeps what's in this language's own folder or a shared one, or everything if it's none.
 pub fn Notices.for_language(self, art: Tree, fallbacks: Fallbacks, language: Text?) -> Notices {
+  // Nothing more is called unused.
+  claim if result.unused is some(kept) {
+    @unused is some(pictures) and every unused in kept { pictures.has(unused) }
+  }
+
+  // Of the other notices, just those that concern the language are kept.
+  claim every link: Link {
+    is_kept = concerns(art, fallbacks, language, link.path)
+    result.crossing_links.has(link) == (is_kept and @crossing_links.has(link))
+      and result.broken_links.has(link) == (is_kept and @broken_links.has(link))
+      and result.outside_links.has(link) == (is_kept and @outside_links.has(link))
+  }
+
+  claim every path: Text {
+    result.placeholders.has(path)
+      == (concerns(art, fallbacks, language, path) and @placeholders.has(path))
+  }
+
+  claim if language is none { result == self }
+
   own = language else return self
-  folders = fallbacks.shared + [own]
   Notices {
-    crossing_links: @crossing_links.filter(link => is_within(art, folders, link.path)),
+    crossing_links: @crossing_links.filter(link => is_about(art, fallbacks, own, link.path)),
     crossing_hard_links: @crossing_hard_links.filter(
-      names => names.any(name => is_within(art, folders, name))
+      names => names.any(name => is_about(art, fallbacks, own, name))
     ),
-    broken_links: @broken_links.filter(link => is_within(art, folders, link.path)),
-    outside_links: @outside_links.filter(link => is_within(art, folders, link.path)),
-    placeholders: @placeholders.filter(path => is_within(art, folders, path)),
+    broken_links: @broken_links.filter(link => is_about(art, fallbacks, own, link.path)),
+    outside_links: @outside_links.filter(link => is_about(art, fallbacks, own, link.path)),
+    placeholders: @placeholders.filter(path => is_about(art, fallbacks, own, path)),
     unused: @unused.map(
-      pictures => pictures.filter(unused => is_within(art, folders, unused.path))
+      pictures => pictures.filter(unused => is_about(art, fallbacks, own, unused.path))
     ),
   }
 }
 
-// Whether a path is in one of these top folders, or is a link that stands for one.
-fn is_within(art: Tree, folders: [Text], path: Str) -> Bool {
-  (top, rest) = path.cut('/')
-  folders.has(top) and (rest is not none or art.nodes.get(path) is some(:link(_)))
+fn is_about(art: Tree, fallbacks: Fallbacks, language: Text, path: Str) -> Bool {
+  claim result == concerns(art, fallbacks, language, path)
+
+  is_link = art.nodes.get(path) is some(:link(_))
+  folder = top_folder(path) else return is_link and (path == language or fallbacks.shared.has(path))
+  folder == language or fallbacks.shared.has(folder)
+}
+
+// Whether a survey of this language lists a notice about this path.
+spec fn concerns(art: Tree, fallbacks: Fallbacks, language: Text?, path: Str) -> Bool {
+  own = language else return true
+  is_within(art, own, path) or any folder in fallbacks.shared { is_within(art, folder, path) }
+}
+
+// Whether a path is in this top folder, or is a link that stands for it.
+spec fn is_within(art: Tree, folder: Str, path: Str) -> Bool {
+  is_in_folder(path, folder)
+    or (path == folder and not path.has('/') and art.nodes.get(path) is some(:link(_)))
 }
 
 // A top folder that the fallback order doesn't name may be a language too, so only a shared one is
