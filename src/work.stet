@@ -288,6 +288,8 @@ fn pick_best_first(spots: [Spot], need_count: Size, favored: [Text]) -> (List<Pi
 
       fixed = spots[at].fixes.filter(need => not is_right[need])
       proof counting_again(spots, picks, is_right, spots[at])
+
+      // That's just what the spot is worth now.
       prove fixed.size == gain(spots, picks, spots[at])
       if fixed.size != count {
         waiting[fixed.size].push(at)
@@ -351,9 +353,7 @@ fn find_needs(
     if not found.side.has_text and not is_ever_missing { continue }
 
     spec earlier = missing_combinations(resolved[..side], fallbacks.views, language)
-    spec numbered_before = numbering
     spots_by_folder = numbering.spots_by_folder(found.lookups, places)
-    proof numbers_last(numbered_before, numbering, places, missing, earlier)
     for at, view in fallbacks.views {
       invariant numbers_all(
         numbering,

@@ -134,17 +134,6 @@ proof fn one_more_side(resolved: [Resolved], views: [View], language: Text?, sid
   }
 }
 
-proof fn numbers_last(
-  older: Numbering,
-  newer: Numbering,
-  places: Places,
-  needs: [Need],
-  missing: [Combination],
-) {
-  require newer.extends(older), numbers_all(older, places, needs, missing)
-  claim numbers_all(newer, places, needs, missing)
-}
-
 proof fn one_more_need(
   numbering: Numbering,
   places: Places,
