@@ -115,32 +115,40 @@ with 2 and names it, rather than miss its copies.
 - An empty work list doesn't mean that the decks pass, since it asks only for missing pictures.
 
 ## How sure it is
-The proofs start from the cards and the fallback order as they were read, and from the listing of
-the art folder. They end at the findings that get printed, and the exit code. Most are claims of
-`gather` in src/findings.stet.
+The rules below are proved for any card list, fallback order and art folder. In them, a *setting* is
+one language, edition and screen, and a *top folder* is one such as de/ or common/.
 
-| Proved, for any such input | Where the proof stops, and tests take over |
+They all rely on these jobs, which are only tested:
+- **Reading the inputs.** That includes which sides bear text, each card's deck, making a setting for
+  every language, edition and screen, each setting's order of folders, and each language's sources.
+- **Reading the disk.** That's listing the art folder, joining a folder to a picture's name, and
+  taking a file's SHA-256. Two files count as the same bytes if they have the same SHA-256.
+- **Following symbolic links.** Where one leads is only tested, and so is which links are on the way.
+- **Printing.** The proofs reach the findings and the exit code, but not the text of the report, the
+  sheets or a refusal.
+
+| Proved | Only tested |
 |-|-|
-| Each side of each card has exactly one outcome, a picture or "missing", in each language, edition and screen that has the card. It comes from the first folder in the search where the name leads to something. A picture is always a regular file that isn't empty. With no link on the way, a picture or a placeholder is always found, and an absent name leads to nothing. | Putting the search in order, joining a folder and a picture's name, and where a symbolic link leads. |
-| A side with text passes with that picture exactly when all of the file's names in the art folder, hard links included, are in its own language's folder, and it isn't untranslated. A side without text always does. | Which file a symbolic link leads to. |
-| A side with text that would otherwise pass is untranslated exactly when its file has the digest of one that was read in a source that the card list doesn't excuse. Before it passes, every regular file of its size in those sources has been read. A file is picked to be read for this only if its size could make such a match. | Working out each language's sources, reading the two columns, taking a file's SHA-256, which original is named, and the counts under `Translations`. |
-| No survey is made while a source's folder is a symbolic link, or for a language that the fallback order doesn't have. | What the refusals name, and that other folders and languages are accepted. |
-| The rules above decide each outcome, with `--language` or without. A survey covers the settings of just the language that was asked for, or all of them if none was. | That the report and the sheet print just those settings. |
-| A hidden deck passes in a setting exactly when its cards there all have backs with one digest. Each digest was asked for by that back's own file. | Reading the file and taking its SHA-256. |
-| No survey is made, so none passes, with a hidden deck that only one card names. | Reading each card's deck from the CSV, which card the refusal names, and that other lists are accepted. |
-| A card is noticed for its face exactly when some edition has both it and a card of a different expansion with that face. | Putting those cards into the report's lines. |
-| The survey passes exactly when nothing is missing and no deck fails in the settings that it covers. Once its command line is accepted, the program exits with 0 only if it passes, and with 1 only if it doesn't. | Choosing between 2 and 3 when something goes wrong. |
-| A file that a combination stops at is never called unused, even if it's in the wrong language, or the combination is in one that wasn't asked for. Nothing is, while any search stops at a link out of the art folder. | That the links on the way to that file are all found, so that they aren't called unused either. |
-| Every empty picture is noticed, even behind a link. So is every symbolic link that breaks, leaves the art folder, or leads from inside one top folder to something inside another that isn't shared. With `--language`, just those in its own folder or a shared one are kept, along with a link that stands for such a folder. | Where those links lead, the notices of hard links and of links such as de -> en, which hard links and unused pictures `--language` keeps, and which other names than the cards' own are pictures. |
-| Each count on the work list is the number of missing combinations, in the settings covered, that would reach that picture first and could use it, less those of the lines above. None is 0, and no other picture that may be asked for would do better in its turn. What's left over is just what no such picture can put right. | Where a new file would be reached through a link, which new folders would stop a search, the order of equal counts, the cards that a job names, and its warnings. |
-| In any group of settings, a digest matches a deck exactly when it's that of every back that the deck's cards pass with there. | Which settings a job's caution asks about. |
-| A job never asks for a match with two decks that call for different backs. If none of its decks clash in that way, it asks for each that some picture can match. | Gathering what each of the job's decks calls for, the caution that stands in for requests that clash, and the wording. |
+| Each side of each card gets exactly one picture, or is missing, in every setting that has the card. The search stops at the first folder where the name leads to something. With no link on the way, it never overlooks a file or finds one that isn't there. A picture is always a regular file that isn't empty. | |
+| If the search finds a picture, a side without text passes. A side with text passes exactly when the file is in its own language's folder, has no hard link elsewhere in the art folder, and isn't untranslated. | |
+| A side with text that would otherwise pass is untranslated exactly when it has the same bytes as a regular file in a source's folder, unless the card list allows that. What a link in that folder leads to doesn't count. A file is opened for this only if its size could make a match. | Which original is named, and the counts under `Translations`. |
+| A hidden deck passes in a setting exactly when all of its cards there have backs that pass, and those are the same bytes. | |
+| The survey passes exactly when nothing is missing and no deck fails. With `--language`, that's in just that language's settings, and the rules above are the same. Once its command line is accepted, the program exits with 0 only if the survey passes, and with 1 only if it doesn't. | Choosing between 2 and 3 when something goes wrong. |
+| No survey is made if only one card names some hidden deck, if a source's folder is itself a symbolic link, or if `--language` names a language that the fallback order doesn't have. | That good inputs are accepted. |
+| A card's face is noticed as shared exactly when some edition also has a card of a different expansion with that face. | |
+| A file that a search stops at is never called unused, even if it's in the wrong language, or only a language that wasn't asked for shows it. Nothing is called unused while any search stops at a link out of the art folder. | Which unused pictures `--language` lists. |
+| Every empty picture is noticed, even behind a link. So is every symbolic link that's broken, leaves the art folder, or leads from inside one top folder to something inside another that isn't shared. `--language` keeps just those in its own folder or a shared one, or that stand for such a folder. | The notices of hard links, and of a top folder that links to another, as in de -> en. Which files count as pictures, besides those that cards name. |
+| A job's count is how many missing combinations its picture would put right by itself, less those counted above it. With `--language`, it counts only that language's. No count is 0. Of the pictures that may be asked for, none would do better in its turn, and none would put right what's left over. | Which pictures are ruled out because their new folder would stop a search. The order of equal counts, the cards that a job names, and its warnings, such as that it would spoil another language's text. |
+| The advice on hidden decks never asks one picture to match different backs, even across decks. If the decks don't clash, it asks for a match with each one that a picture can match. | Which decks and settings a job's advice goes by, and the caution that's given when decks clash. |
+
+Doing every job isn't proved to make the survey pass, and sometimes it doesn't. A job's advice on
+decks looks only at the settings that the job counts. So a shared back that's drawn for one language
+can make the deck fail in another, with no warning. Survey all the languages again afterward.
 
 The compiler checks that the program only reads files. At run time it can read only the three paths
 that it's given, and it checks that a file is still the one that was listed as it hashes it.
 Nothing is proved about panics, time or memory.
 
-Listing the folder, all that's printed and the rest of reading the inputs are only tested.
 test/against_kernel.py builds random games on the real disk, each with its own languages, editions,
 screens, decks, sources and links. It compares each section of the report, and both sheets, with a
 model that leaves the links to Linux, for all languages and then for one. It also supplies each
