@@ -69,3 +69,62 @@ Each of these was seen, follows the rules as they're written, and could hurt a u
    never fetched, passes as a picture, with no notice.
 8. **Memory grows with the expansions.** 2,000 cards in 8 languages and 3 screens, with an edition of
    100 expansions, take 3.1 GB and 9 s, even with `--language`. With no art, it's 5 GB and 21 s.
+
+## 2027-01-07, a second review, at 99c0c68
+Three more bugs, of which two pass a game that should fail. Nothing panicked. The code is the same as
+in the review above, so its findings still stand, and its usual card list and fallback order apply.
+
+**Tried.** What that review left. Decks' names that are typed in two ways. Unreadable files and
+folders, which stop the survey as NOTES.md says. Saving files and renaming folders during a survey.
+Hard links in bulk. Dates from 1601 to past 9999, folders 1,500 deep, and few file descriptors. Closed
+and non-blocking output, a repeated option, and the program's own sheet as its card list. CSV with CRs,
+semicolons, stray quotes, blank headings or Latin-1, and JSON with nulls and misspelled keys. Each of
+these took under 5 s: 128 editions, 300,000 files and links, 10,000 decks, and a deck of 50,000 cards.
+
+### Bugs, worst first
+1. **A deck that's typed with and without a space is checked in two halves, and passes.**
+   - Input: the cards `A,,f.png,x.png,,Age 1`, `B,,f.png,x.png,,Age 1`, `C,,f.png,y.png,,Age1` and
+     `D,,f.png,y.png,,Age1`, with three different pictures of those names in common/base/1x/.
+   - Right answer: a refusal with 2, as for `AGE 1`, or `Age 1` with two spaces. NOTES.md says that a
+     card list is refused if two decks' names "differ only in capitals, spacing, invisible marks".
+   - What it did: `PASSED. Combinations missing: 0 of 16. Hidden decks failing: 0 of 2.`, and 0. So do
+     `Sea Events` with `SeaEvents`, `海 1` with `海1`, and Turkish names that differ only in capitals,
+     as `Işık` with `IŞIK`. (A test rightly keeps `1 11` and `11 1` apart.)
+2. **A folder that's renamed during the survey is left out in silence, so a copy can pass.**
+   - Input: add `"translated_from": { "fr": "en" }`, and use the card `A,,a.png,,yes,`. Let
+     fr/base/1x/a.png be a copy of en/archive/a.png, and en/base/1x/a.png be different. Put 30,000
+     other files in en/base/1x/, so that the survey takes 0.15 s. At a random moment in it, rename
+     en/archive to en/archive-2026, once.
+   - Right answer: 1, with the French untranslated, as it is both before and after the renaming. Or
+     else 2, since NOTES.md says that the survey gives no verdict "if any folder can't be listed".
+   - What it did: in 34 runs of 100 it said `PASSED.` and `1 of 1 done, 0 still copied`, with no notice
+     and nothing on standard error, and exited with 0. The others rightly gave 2 or 1.
+3. **Backs that are hard links of one file take a minute and a half, for 80 MB of art.**
+   - Input: 1,000 cards in one hidden deck, each with its own name for a back with text, from b0.png
+     to b999.png, and one wordless face. In each of 8 languages, b0.png is 10 MB, and the other 999
+     are hard links to it, as a tool that removes duplicates would leave them.
+   - Right answer: `PASSED.` in about a second, since there are only 8 backs to read. With symbolic
+     links in place of the hard ones, it takes 0.2 s.
+   - What it did: it gave that answer after 95 s, and after 90 s with `--language fr`.
+
+### For the owner to decide
+Each of these was seen, follows the rules as they're written, and could hurt a user. Worst first.
+
+1. **One job can give two different cards one face, with no notice.** Use the editions voyage:
+   [seas, base] and desert: [dunes, base], the cards `Kraken,seas,boss.png,,no,` and
+   `Worm,dunes,boss.png,,no,`, and no art. The whole list is common/base/1x/boss.png, for the "face of
+   Kraken, Worm", with no caution. With that drawn, the survey passes. The face isn't called shared,
+   since no edition has both cards. Should it be, or should each get a job in its own expansion?
+2. **`--language en --language fr` checks only French.** With English missing, it says `PASSED for fr.`
+   and exits with 0, so a release script would ship both. Should a second `--language` be refused?
+3. **Finished art is called unused while a placeholder hides it.** With the screen [1x, 2x], an empty
+   fr/base/1x/a.png and the real French picture in fr/base/2x/, the list asks for the 1x to be drawn.
+   The 2x is unused, as "something else always comes first", though it's the only French picture.
+   Nothing says that deleting the placeholder would put it right. Should the report say so?
+4. **A picture that an SVG shows is called unused.** If a card's a.svg has `<image href="photo.png"/>`,
+   photo.png is listed, and deleting it would spoil the card. A French SVG that shows an English picture
+   in that way passes. The example's art is SVG. Should README.md name this limit?
+5. **A card whose `hidden_deck` was left blank by mistake isn't noticed.** Its back may differ from the
+   rest of its deck, which still passes. The only sign is the count of cards under `Hidden decks`.
+6. **A picture that can't be read passes,** unless it's a hidden deck's back or might be a
+   copy. A face with mode 000 got no notice, though a game that's shipped so couldn't open it.
