@@ -1,14 +1,5 @@
 # Notes
 
-## Open questions about the spec
-- **With `--language`, should a job warn about another language's text that's missing anyway?** Taken
-  as no. As without the option, the warning counts only combinations that would otherwise be right,
-  and this list puts no other language's right. So an English job says nothing about a German side
-  that has no picture yet, though German will fall back to it.
-- **With `--language`, should a file that only another language needs stop the survey if it can't be
-  read?** Taken as yes, with 2, as before. Every language is still resolved, since the jobs' warnings
-  and the unused pictures depend on them all.
-
 ## Rules that must always hold
 1. A card marked as bearing text never passes with another language's picture, even through a link.
 2. A hidden deck passes only if all of its cards have backs, and those are the same byte for byte.
@@ -108,6 +99,11 @@
 - With `--language`, the summary, the exit code, `Translations`, `Missing combinations`, `Hidden decks`
   and the combinations sheet cover only that language. The work list puts right and counts only its
   combinations, but a job's warning counts any language's, and no job may stop any language's search.
+- A job's warning counts only combinations that would otherwise be right, and one language's list puts
+  no other's right. So with `--language en`, a job says nothing about a German side that has no picture
+  yet, though German will fall back to it.
+- With `--language`, a file that only another language needs still stops the survey with 2 if it can't
+  be read, since the jobs' warnings and the unused pictures depend on every language.
 - With `--language`, links, placeholders and unused pictures are listed only if they're in its own
   folder or any shared one, or are a link that stands for one of those. A symbolic link goes by where
   it is, and a line of hard links by any of its names. If de links to de-v2, what's in de-v2 is left out.

@@ -133,7 +133,7 @@ test "one language's list warns of what it would spoil in another" {
       .replace(`["1x", "2x"]`, `["1x", "2x"], "watch": ["1x"]`)
   )
 
-  // German passes on phones. On watches it's missing anyway, which NOTES.md asks the owner about.
+  // German passes on phones. On watches it's missing anyway, so those aren't counted.
   expect work_for("A,,a.png,,yes,", ["de/base/2x/a.png"], screen_first, "en")
     == ["4 en/base/1x/a.png spoils 2"]
 }
