@@ -52,6 +52,15 @@ const two_screens = """
   }
   """
 
+const english_and_french = """
+  \{
+    "languages": \{ "en": ["en", "common"], "fr": ["fr", "common", "en"] },
+    "shared": ["common"],
+    "editions": \{ "classic": ["base"] },
+    "screens": \{ "phone": ["1x"] }
+  }
+  """
+
 // Starts with just these cards and pictures. Each picture is a path in the art folder and its
 // bytes.
 fn with_own_game(rows: Str, order: Str, pictures: [(Str, Str)], scene: fn()) {
@@ -948,6 +957,20 @@ test "a name that isn't exactly a language is refused" with scenarios {
     name = each("common", "DE", "d", "de-AT", "de/", "en,de", "")
     expect run_command("{command} --language={name} --print {each(Output.all).name}")
       == refusal("--language: \"{name}\" isn't one of en, de")
+  })
+}
+
+test "a second --language is refused, however it's written" with scenarios {
+  options = each(
+    "--language en --language fr",
+    "--language=fr --print work --language fr",
+    "--language fr --language=xx --language fr",
+  )
+  rows = "Feast,base,feast.png,,face,"
+  with_own_game(rows, english_and_french, [("fr/base/1x/feast.png", "REPAS")], () => {
+    answer = run_command("{command} {options}")
+    expect answer.exit_code == 2 and answer.stdout == ""
+    expect answer.stderr.contains("--language")
   })
 }
 
