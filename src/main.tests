@@ -974,6 +974,35 @@ test "a second --language is refused, however it's written" with scenarios {
   })
 }
 
+// One option on the command line. A value is either joined to its option by =, or follows it.
+type Typed = language(Asked, is_joined: Bool) | print(Output)
+
+table Asked | is_ready: Bool {
+  en        | true
+  fr        | true
+  es        | false
+  xx        | false
+}
+
+test "a survey exits with 0 only if every language that it was asked for passes" (
+  typed: List<Typed>,
+) with scenarios {
+  words = typed.map(option => match option {
+    :language(asked, is_joined) => "--language{if is_joined { "=" } else { " " }}{asked.name}"
+    :print(output) => "--print {output.name}"
+  })
+
+  asked = typed.filter_map(option => if option is :language(name, _) { some(name) } else { none })
+  with_unfinished_spanish(() => {
+    exit_code = run_command("{command} {words.join(" ")}").exit_code
+    if exit_code == 0 {
+      expect not asked.is_empty() and asked.all(name => name.is_ready)
+    }
+
+    if asked is [only] and only.is_ready { expect exit_code == 0 }
+  })
+}
+
 test "another language's mistake, or a file of its that can't be read, still stops the survey"
     with scenarios {
   with_unfinished_spanish(() => {
