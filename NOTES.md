@@ -13,6 +13,7 @@
 10. No job tells an artist to match several different backs with one picture, even across decks.
 11. A side with text never passes with a copy of a source's picture, unless the card list allows it.
 12. In a survey of one language, each of its combinations has the same result as in a survey of all.
+13. A survey exits with 0 only if every language that it was asked for passes.
 
 ## Other rules
 - An edition is a list of expansion folders. It has the cards of those expansions, and looks for
@@ -95,7 +96,8 @@
 - Under `Translations`, a side with text is done if it passes in every edition and screen that has it
   in that language, and still copied if it's untranslated in any.
 - `--language` is refused unless it's exactly one of `languages`. A mistake in the card list or the
-  fallback order is refused first, whichever language it concerns.
+  fallback order is refused first, whichever language it concerns. A second `--language` is refused
+  before any file is read.
 - With `--language`, the summary, the exit code, `Translations`, `Missing combinations`, `Hidden decks`
   and the combinations sheet cover only that language. The work list puts right and counts only its
   combinations, but a job's warning counts any language's, and no job may stop any language's search.

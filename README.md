@@ -41,6 +41,8 @@ It works with every `--print`, so `--language es --print work` gives the Spanish
 their own jobs. Between equal counts, that list puts a picture in a shared folder first, so that
 wordless art is drawn only once. A job still warns if it would spoil another language's text.
 
+A second `--language` is refused with 2, even with the same name. To check two, run a survey for each.
+
 Links, placeholders and unused pictures are listed only for that language's folder and the shared
 ones, and a picture that another language shows isn't called unused. The other languages are still
 read, so a mistake or an unreadable file in one of them stops the survey with 2.

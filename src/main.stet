@@ -111,14 +111,29 @@ fn complain(exit_code: u8, message: Str) -> u8 {
   exit_code
 }
 
+// Of a repeated option, cli.read keeps just the last value. Its `reject_repeats` would refuse a
+// second --print too, and with a List, the help would say that --language can be repeated.
+fn read_options() -> Options {
+  options = cli.read<Options>("card-art")
+
+  // A value that looks like an option has to be joined to its own, so each of these is an option.
+  args = Env.args()
+  before_operands = args[..args.find_where(arg => arg == "--") else args.size]
+  if before_operands.count(arg => arg.cut('=').0 == "--language") > 1 {
+    fail cli.invalid("card-art", "--language was given twice")
+  }
+
+  options
+}
+
 fn main() -> u8 {
   // A command line that's understood always gets a survey.
-  claim after cli.read(_, _, _, _, _) returned _ { run called }
+  claim after read_options returned _ { run called }
 
   // A survey that couldn't be made never exits as if it had a verdict.
   claim if run called { result == 2 or last run returned code and result == code }
 
-  options = cli.read<Options>("card-art") catch e { return cli.report(e) }
+  options = read_options() catch e { return cli.report(e) }
   run(options) catch e {
     match e {
       Mistake(mistake) => complain(2, mistake.message)

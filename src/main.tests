@@ -974,6 +974,16 @@ test "a second --language is refused, however it's written" with scenarios {
   })
 }
 
+test "--print may still be repeated, and a file may be called --language" with scenarios {
+  with_game(() => {
+    work = run_command("{command} --language de --print work")
+    expect work.exit_code == 1
+    expect run_command("{command} --print report --language de --print work") == work
+    write_file("--language", small_order)
+    expect run_command("--language de --print work -- cards.csv --language art") == work
+  })
+}
+
 // One option on the command line. A value is either joined to its option by =, or follows it.
 type Typed = language(Asked, is_joined: Bool) | print(Output)
 
