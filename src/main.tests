@@ -146,6 +146,45 @@ test "a space that nobody can see doesn't take a card out of its deck" with scen
   })
 }
 
+// Two cards of the first deck have one back, and two of the second have another.
+fn survey_of_decks(first: Str, second: Str) -> CommandResult {
+  rows = """
+    A,,f.png,x.png,,{first}
+    B,,f.png,x.png,,{first}
+    C,,f.png,y.png,,{second}
+    D,,f.png,y.png,,{second}
+    """
+  write_file("cards.csv", heading + rows)
+  for (name, contents) in [("f", "face"), ("x", "red"), ("y", "blue")] {
+    write_file("art/common/base/1x/{name}.png", contents)
+  }
+
+  run_command(command)
+}
+
+test "a deck that's typed in two ways doesn't pass in halves" with scenarios {
+  (first, second) = each(("Age 1", "Age1"), ("Işık", "IŞIK"))
+  with_own_game("", english_and_french, [], () => {
+    expect survey_of_decks(first, second)
+      == refusal("cards.csv: card C: type its hidden deck exactly as card A does, \"{first}\"")
+  })
+}
+
+test "digits with a gap between them are separate numbers in a deck's name" with scenarios {
+  with_own_game("", english_and_french, [], () => {
+    expect survey_of_decks("Age 1 1", "Age 11") == CommandResult {
+      stdout: """
+        PASSED. Combinations missing: 0 of 16. Hidden decks failing: 0 of 2.
+
+        Hidden decks
+          Age 1 1 (2 cards) passes
+          Age 11 (2 cards) passes
+
+        """,
+    }
+  })
+}
+
 test "a misspelled deck doesn't let a marked card pass" with scenarios {
   rows = """
     Feast,base,f.png,b.png,no,events
