@@ -1,3 +1,4 @@
+import random
 import ./sketch { heading, long_heading, sides_of, small_game }
 
 fn mistake_in(rows: Str, columns: Str = heading) -> Text {
@@ -100,8 +101,58 @@ test "names that read the same never make two hidden decks" (slips: List<Slip>) 
   }
 }
 
+// What a reader sees in a deck's name, and the ways to type each.
+table Token   | is_number: Bool | spellings: Str {
+  i           | false           | "i I İ ı I\u{307} i\u{307}"
+  i_with_tail | false           | "į Į ı\u{328} İ\u{328}"
+  s           | false           | "s S"
+  s_with_tail | false           | "ş Ş s\u{327}"
+  z           | false           | "z Z"
+  z_with_dot  | false           | "ż Ż Z\u{307}"
+  sea         | false           | "海"
+  dash        | false           | "-"
+  one         | true            | "1"
+  eleven      | true            | "11 1\u{200b}1"
+  arabic_one  | true            | "١"
+}
+
+// Types a name in a way that the seed picks, with any spacing around each of its tokens.
+fn typed(name: [Token], seed: Int) -> Text {
+  var rng = random.new(seed), text = ""
+  for at, token in name {
+    for _ in 0..rng.below(3) { text.add(Blank.all[rng.below(Blank.all.size)].text) }
+    if token.is_number and at > 0 and name[at - 1].is_number {
+      text.add([" ", "\u{a0}", "\t"][rng.below(3)])
+    }
+
+    spellings = token.spellings.words().list()
+    text.add(spellings[rng.below(spellings.size)])
+  }
+
+  text
+}
+
+test "two names are one deck exactly when they read the same, however each is typed" (
+  name: List<Token>,
+  seed: Int,
+  other_seed: Int,
+) {
+  ending = each(Token.all)
+  other_ending = each(Token.all)
+  first = "Deck" + typed(name + [ending, :one], seed)
+  second = "deck" + typed(name + [other_ending, :one], other_seed)
+  rows = "A,,a,b,,\"{first}\"\nB,,a,b,,\"{first}\"\nC,,a,b,,\"{second}\"\nD,,a,b,,\"{second}\""
+  expect mistake_in(rows)
+    == if ending == other_ending {
+      "card C: type its hidden deck exactly as card A does, \"{first}\""
+    } else {
+      "no mistake"
+    }
+}
+
 test "names that read differently are different hidden decks" {
-  (first, second) = each(("age 1", "age 2"), ("1 11", "11 1"), ("schon", "schön"), ("海", "空"))
+  (first, second) =
+    each(("age 1", "age 2"), ("1 11", "11 1"), ("١ ١", "١١"), ("schon", "schön"), ("海", "空"))
   rows = "A,,a,b,,{first}\nB,,a,b,,{second}\nC,,a,b,,{first}\nD,,a,b,,{second}"
   expect sides_of(rows).filter_map(side => side.hidden_deck) == [first, second, first, second]
 }
