@@ -57,7 +57,8 @@
 - While a combination's search stops at a link out of the art folder, nothing is called unused, and
   the report says that it can't tell.
 - A card list is refused if two decks' names differ only in capitals, spacing, invisible marks or
-  how an accent is encoded.
+  how an accent is encoded. Spacing of any kind is ignored, but digits of any script with spacing
+  between them are separate numbers. An invisible mark isn't spacing. I, i, İ and ı are one letter.
 - If it has no other mistake, a card list is refused if only one of its cards names some hidden deck,
   and the first such card is named. An edition may have just one card of a larger deck.
 - A deck's backs are compared within one language, edition and screen, and may differ between them.

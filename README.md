@@ -62,6 +62,9 @@ columns may have the same heading.
 | `hidden_deck` | the name of its hidden deck, or blank. A deck that only one card names is refused |
 | `face_same_in`, `back_same_in` | the languages in which that side's words are the same as their source's, as in `es; pt`. These two columns may be left out |
 
+A deck's name has to be typed in one way. `Age 1` with `AGE 1` or `Age1` is refused, and so is `Işık`
+with `IŞIK`. Digits with a gap between them are separate numbers, so `Age 1 1` and `Age 11` are two decks.
+
 **The fallback order** gives the folders that the game tries for each name, best first:
 
     {

@@ -3,6 +3,8 @@ import csv
 import unicode
 import ./fallbacks { Fallbacks, Mistake, View, is_plain_name }
 
+const dot_above = '\u{307}'  // İ is I with this accent.
+
 pub type Facing = face | back
 
 // One side of a card, which needs one picture in each view that has the card.
@@ -102,10 +104,25 @@ fn validate_deck_sizes(sides: [Side]) {
   }
 }
 
-// A name without what a reader would overlook: capitals, spacing and invisible marks.
+// A name without what a reader would overlook: capitals, spacing and invisible marks. A gap stays
+// only between two digits. Turkish pairs İ with i and I with ı, so all four are one letter.
 fn as_read(name: Str) -> Text {
   visible = unicode.split_where(name, unicode.is_default_ignorable).join("")
-  unicode.name_key(unicode.words(visible).join(" "))
+  var key = "", base = ' ', has_gap = false  // `base` is the last character that's not an accent.
+  for c in unicode.nfd(unicode.name_key(visible)).replace("ı", "i").chars {
+    if c.is_space() {
+      has_gap = true
+      continue
+    }
+
+    if base == 'i' and c == dot_above { continue }
+    if has_gap and unicode.is_digit(base) and unicode.is_digit(c) { key.push(' ') }
+    key.push_char(c)
+    has_gap = false
+    if unicode.category(c) != :nonspacing_mark { base = c }
+  }
+
+  key
 }
 
 fn Row.sides(self, fallbacks: Fallbacks) -> List<Side> {
