@@ -1,5 +1,7 @@
 // These tests run the real main on a simulated machine.
 import file_details
+import io
+import sim
 import server/scenarios { CommandResult, main_host, run_command, start_command, write_file }
 import ./sketch { heading, long_heading, small_order, translated_order }
 
@@ -1083,6 +1085,38 @@ test "a folder that can't be listed isn't taken for an empty one" with scenarios
     write_file("art/de/base/1x/storm.png", "de")
     main_host().run_function(() => file_details.chmod("art/de/base", 0))
     expect run_command(command) == refusal("art/de/base: access is denied")
+  })
+}
+
+// French has a copy of en/archive/a.png, and English has been redrawn since.
+fn with_archived_original(scene: fn()) {
+  order = english_and_french.replace(`"shared"`, `"translated_from": { "fr": "en" }, "shared"`)
+  pictures: List<(Str, Str)> = [
+    ("en/archive/a.png", "old"),
+    ("en/base/1x/a.png", "redrawn"),
+    ("fr/base/1x/a.png", "old"),
+  ]
+  with_own_game("A,,a.png,,yes,", order, pictures, scene)
+}
+
+// More than a survey of that game makes.
+const many_operations = 90
+
+test "renaming a folder during the survey doesn't make a copy pass" with scenarios {
+  with_archived_original(() => {
+    operation = each(1..=many_operations)
+    (answer, renamed) = sim.pause_at_file_operation(
+      operation,
+      1m,
+      () => run_command(command),
+      _ => main_host().run_function(() => io.rename("art/en/archive", "art/en/archive-2026")),
+    )
+
+    if operation == many_operations { expect renamed is none }
+    if answer.exit_code != 1 {
+      expect answer == refusal("art/en/archive: no such file or folder")
+        or answer == refusal("art/en/archive/a.png: no such file or folder")
+    }
   })
 }
 
