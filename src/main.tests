@@ -1120,6 +1120,34 @@ test "renaming a folder during the survey doesn't make a copy pass" with scenari
   })
 }
 
+// The report shows all that's in this art folder, so if anything was skipped, it's neither the old
+// report nor the new one.
+test "whatever is renamed, at any moment, the survey sees it under one name or stops"
+    with scenarios {
+  with_archived_original(() => {
+    write_file("art/en/archive/2025/b.png", "unused")
+    main_host().run_function(() => file_details.make_symlink("nowhere", "art/fr/broken.png"))
+    names = main_host().run_function(() => io.walk("art", _ => true).map(entry => "{entry.name}"))
+    name = names[each(0..names.size)]
+    old_answer = run_command(command)
+    operation = each(1..=many_operations)
+    (answer, renamed) = sim.pause_at_file_operation(
+      operation,
+      1m,
+      () => run_command(command),
+      _ => main_host()
+        .run_function(() => { io.Folder.open_to_edit("art").rename(name, "{name}-old.png") }),
+    )
+
+    if operation == many_operations { expect renamed is none }
+    if answer.exit_code == 2 {
+      expect answer.stdout == "" and answer.stderr.starts_with("card-art: art/{name}")
+    } else {
+      expect answer == old_answer or answer == run_command(command)
+    }
+  })
+}
+
 test "a reader that goes away ends the tool with 141" with scenarios {
   with_game(() => {
     process = start_command(command)
