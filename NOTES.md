@@ -14,6 +14,7 @@
 11. A side with text never passes with a copy of a source's picture, unless the card list allows it.
 12. In a survey of one language, each of its combinations has the same result as in a survey of all.
 13. A survey exits with 0 only if every language that it was asked for passes.
+14. A survey never gives a verdict after skipping something that it listed.
 
 ## Other rules
 - An edition is a list of expansion folders. It has the cards of those expansions, and looks for
@@ -114,6 +115,8 @@
   can't tell what's unused while another language's search stops at a link out of the art folder.
 - If any folder can't be listed, or a hidden deck's back or a file that's needed to find copies can't
   be read or is seen to change, the survey stops with 2 and gives no verdict.
+- A name that's gone when the survey looks at it stops the survey with 2, even if it's no picture, or
+  is another language's. So does a folder that another has replaced by the time that it's opened.
 - A CSV cell that a spreadsheet would run as a formula gets a `'` in front.
 - The report shows a name's control characters, and bytes that aren't UTF-8, as U+FFFD. The sheets
   keep control characters, and write such a byte as a private-use character.

@@ -109,6 +109,22 @@ too. That never excuses a link or a fallback into another language.
 A source's folder has to be a real one. If it's a symbolic link, as in en -> en-v2, the survey stops
 with 2 and names it, rather than miss its copies.
 
+## If the art changes during a survey
+If something that the survey has listed is gone when it comes to look at it, it stops with 2 and names
+it. So it does if a folder has been replaced by the time that it's opened, or a file by the time that
+it's read, or if a file changes while it's read. Run it again once the art is at rest.
+
+It takes no snapshot, though, so these changes can still go unseen, and the verdict can then be wrong:
+- Something is added to a folder, or moved into one, whose names have already been read. If it's moved
+  from a folder whose names haven't been, it's seen in neither place.
+- Something is renamed or added while its folder's names are being read, and is listed by neither name.
+- Something is replaced under the same name after that name is read, and before it's first looked at.
+  Only the new one is seen.
+- Something is changed, renamed or deleted after the survey's last look at it. Most files get only one
+  look, since only hidden decks' backs and possible copies are read.
+- A file is overwritten with as many bytes before it's read, so that only the new bytes are seen, or
+  while it's read, if that leaves its modification time the same.
+
 ## What it can't tell you
 - Copies are found by their bytes, and not by their words. So a copy passes if its bytes have
   changed, as when it's exported again, or if its original's have, or if it came from a folder that

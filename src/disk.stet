@@ -5,7 +5,7 @@ import io
 import sha256
 import system
 import ./decks { Digest }
-import ./tree { FileId, Node, Tree }
+import ./tree { FileId, Node, Tree, join }
 
 pub type ArtFolder { handle: io.Folder, pub readonly tree: Tree }
 
@@ -13,9 +13,7 @@ pub type ArtFolder { handle: io.Folder, pub readonly tree: Tree }
 pub fn ArtFolder.open(path: Path) -> ArtFolder {
   handle = io.Folder.open_to_read(path)
   var art = Tree.new(io.real_path(path))
-  for entry in handle.walk(enter: _ => true) {
-    art.add(entry.name, node_of(handle, entry), has_other_names(handle, entry))
-  }
+  for entry in list_all(handle) { art.add(entry.path, entry.node, entry.has_other_names) }
 
   ArtFolder { handle, tree: art }
 }
@@ -24,29 +22,58 @@ pub fn ArtFolder.open(path: Path) -> ArtFolder {
 pub fn ArtFolder.digest(self, path: Str) -> Digest {
   file = @handle.open(path)
   file.fail_if_changed(() => {
-    if file_node(file.stat()) != @tree.nodes[path] { fail file.error(:changed) }
+    stat = file.stat()
+    if @tree.nodes[path] != :file(id_of(stat), stat.size) { fail file.error(:changed) }
     var hash = sha256.Sha256.new()
     file.read_with(chunk => hash.add(chunk))
     hash.digest()
   })
 }
 
-fn file_node(stat: io.Stat) -> Node {
-  :file(FileId { device: stat.device, inode: stat.inode }, stat.size)
+type Entry {
+  path: Text,
+  id: FileId,
+  node: Node,
+  has_other_names: Bool,  // Only the kernel's count shows a hard link outside the art folder.
 }
 
-// Only the kernel's count shows a hard link that's outside the art folder.
-fn has_other_names(handle: io.Folder, entry: io.Entry) -> Bool {
-  entry.stat.kind == :file
-    and file_details.metadata_in(handle, entry.name) is some(details)
-    and details.links > 1
+// Everything below the art folder, sorted by path. The library's `walk` and `list` won't do, since
+// they pass over what's gone when they come to look at it.
+fn list_all(handle: io.Folder) -> List<Entry> {
+  var entries = list_folder(handle, "")
+  var unlisted = entries.filter(entry => entry.node is :folder)
+  while unlisted.pop() is some(folder) {
+    below = list_folder(open_folder(handle, folder), folder.path)
+    unlisted.append(below.filter(entry => entry.node is :folder))
+    entries.append(below)
+  }
+
+  entries.sort_by(entry => entry.path[..])
+  entries
 }
 
-fn node_of(handle: io.Folder, entry: io.Entry) -> Node {
-  match entry.stat.kind {
+// Fails with `changed` if another folder has taken its name since it was listed.
+fn open_folder(handle: io.Folder, listed: Entry) -> io.Folder {
+  folder = handle.subfolder(listed.path)
+  if folder.stat().map(stat => id_of(stat)) != listed.id { fail folder.error("", :changed) }
+  folder
+}
+
+fn list_folder(folder: io.Folder, path: Str) -> List<Entry> {
+  folder.list_names().map(name => look_at(folder, name, join(path, name)))
+}
+
+fn look_at(folder: io.Folder, name: Str, path: Str) -> Entry {
+  details = file_details.metadata_in(folder, name) else fail folder.error(name, :missing)
+  id = FileId { device: details.device, inode: details.inode }
+  node: Node = match details.kind {
     :folder => :folder
-    :file => file_node(entry.stat)
-    :link => :link(system.decode_file_name(file_details.link_target_in(handle, entry.name)))
+    :file => :file(id, details.size)
+    :link => :link(system.decode_file_name(file_details.link_target_in(folder, name)))
     :pipe | :socket | :char_device | :block_device | :unknown => :special
   }
+
+  Entry { path, id, node, has_other_names: details.kind == :file and details.links > 1 }
 }
+
+fn id_of(stat: io.Stat) -> FileId { FileId { device: stat.device, inode: stat.inode } }

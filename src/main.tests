@@ -1120,6 +1120,33 @@ test "renaming a folder during the survey doesn't make a copy pass" with scenari
   })
 }
 
+test "a folder that's swapped for a new one is missed only before the survey first looks at it"
+    with scenarios {
+  with_archived_original(() => {
+    var exit_codes = List<Int>()
+    for operation in 1..=many_operations {
+      (answer, swapped) = sim.pause_at_file_operation(
+        operation,
+        1m,
+        () => run_command(command),
+        _ => main_host().run_function(() => {
+          io.rename("art/en/archive", "art/en/older")
+          io.make_folders("art/en/archive")
+        }),
+      )
+
+      exit_codes.push(answer.exit_code)
+      if swapped is none { break }
+      main_host().run_function(() => io.rename("art/en/older", "art/en/archive"))
+    }
+
+    // README.md names that moment, between reading the names in en/ and looking at the first.
+    expect exit_codes.count(code => code == 0) == 1
+    exit_codes.dedup()
+    expect exit_codes == [1, 0, 2, 1]
+  })
+}
+
 // The report shows all that's in this art folder, so if anything was skipped, it's neither the old
 // report nor the new one.
 test "whatever is renamed, at any moment, the survey sees it under one name or stops"

@@ -193,7 +193,7 @@ fn Position.go_up(edit self, root_depth: Size) {
 
 fn names_in(path: Str) -> List<Text> { path.split('/').map(name => "{name}") }
 
-fn join(folder: Str, name: Str) -> Text {
+pub fn join(folder: Str, name: Str) -> Text {
   if folder.is_empty() { name } else { "{folder}/{name}" }
 }
 
