@@ -427,6 +427,44 @@ test "a job doesn't ask one picture to match two decks whose backs differ" with 
   })
 }
 
+test "faces that link to one stand-in get a job each" with scenarios {
+  with_own_game("A,,a.png,,no,\nB,,b.png,,no,\nC,,c.png,,no,", english_and_french, [], () => {
+    main_host().run_function(() => {
+      io.make_folders("art/common/base/1x")
+      for name in ["a", "b", "c"] {
+        file_details.make_symlink("../../todo.png", "art/common/base/1x/{name}.png")
+      }
+    })
+
+    if each(true, false) { write_file("art/common/todo.png", "") }
+    caution = "\"delete the link first, or saving will overwrite another picture\""
+    expect run_command("{command} --print work") == CommandResult {
+      exit_code: 1,
+      stdout: """
+        puts_right,picture,for,caution
+        2,common/base/1x/a.png,face of A,{caution}
+        2,common/base/1x/b.png,face of B,{caution}
+        2,common/base/1x/c.png,face of C,{caution}
+
+        """,
+    }
+  })
+}
+
+test "faces with one picture name share a job" with scenarios {
+  rows = "Raid,base,raid.png,,no,\nRaid again,base,raid.png,,no,"
+  with_own_game(rows, english_and_french, [("common/base/1x/raid.png", "")], () => {
+    expect run_command("{command} --print work") == CommandResult {
+      exit_code: 1,
+      stdout: """
+        puts_right,picture,for,caution
+        4,common/base/1x/raid.png,"face of Raid, Raid again",
+
+        """,
+    }
+  })
+}
+
 test "a language that's among its own sources is refused" with scenarios {
   order = translated_order.replace(`"es": "en"`, `"en": "es", "es": "pt"`)
   with_own_game("Feast,base,feast.png,,face,", order, [("en/base/1x/feast.png", "Feast")], () => {
