@@ -144,6 +144,14 @@ pub fn gather<E>(
       and work.is_complete(result.work, missing, places)
   }
 
+  // No job gives a card's face to a side that has another picture name, in any language, unless the
+  // picture is named for one of them.
+  claim if succeeds {
+    every job in result.work.jobs {
+      not work.mixes_up_faces(result.resolved, fallbacks.views, job.path)
+    }
+  }
+
   var resolved = survey.resolve_all(art, fallbacks, sides)
 
   files = decks.back_files(resolved).union(copies.files_to_compare(art, fallbacks.views, resolved))

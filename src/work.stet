@@ -167,6 +167,30 @@ spec fn is_put_right_by(wanted: Combination, path: Str) -> Bool {
     and (not wanted.found.side.has_text or is_in_folder(path, wanted.view.language))
 }
 
+// Whether a picture at this path would by itself put one of a side's combinations right, in any
+// language.
+spec fn helps(found: Resolved, views: [View], path: Str) -> Bool {
+  any at, view in views {
+    found.outcomes.get(at) is some(some(:missing(_)))
+      and is_put_right_by(Combination { found, view }, path)
+  }
+}
+
+// Whether a picture at this path would put right both a face and a side with another picture name,
+// though the path doesn't end in the whole name of any side that it would put right.
+pub spec fn mixes_up_faces(resolved: [Resolved], views: [View], path: Str) -> Bool {
+  (any face in resolved {
+    face.side.facing == :face and helps(face, views, path) and any other in resolved {
+      other.side.picture != face.side.picture and helps(other, views, path)
+    }
+  })
+    and every found in resolved {
+      if helps(found, views, path) {
+        path != found.side.picture and not path.ends_with("/" + found.side.picture)
+      }
+    }
+}
+
 spec fn is_done_by(wanted: Combination, jobs: [Job]) -> Bool {
   any job in jobs { is_put_right_by(wanted, job.path) }
 }

@@ -18,6 +18,8 @@ import model
 import report
 from model import passing, real
 
+RULED_OUT = "(A picture was ruled out, since it would mix up faces.)"
+
 
 def attempt(output, language=None):
     command = [os.environ["PROGRAM"], "cards.csv", "order.json", "art", "--print", output]
@@ -146,6 +148,14 @@ def possible_fixes(game, results):
     return fixes
 
 
+def mixes_up_faces(game, place, fixed):
+    """Whether one picture would be a face and a differently named side, and is named for none of them."""
+    cards = {card["card"]: card for card in game.cards}
+    names = {cards[card][side] for card, side, *_ in fixed}
+    is_named = any(place.split("/")[-len(name.split("/")) :] == name.split("/") for name in names)
+    return any(side == "face" for _, side, *_ in fixed) and len(names) > 1 and not is_named
+
+
 def check_work(game, results, originals, fixes, jobs, text, language):
     covered = model.for_language(results, language)
     missing = set(covered) - passing(results)
@@ -154,6 +164,7 @@ def check_work(game, results, originals, fixes, jobs, text, language):
         path = "art/" + job["picture"]
         is_link = os.path.islink(path) or (os.path.isfile(path) and os.stat(path).st_nlink > 1)
         assert ("delete the link first" in job["caution"]) == is_link
+        assert job["picture"] in fixes, f"{job['picture']} may not be asked for"
         fixed = fixes[job["picture"]] & missing
         assert int(job["puts_right"]) == len(fixed) == max(len(keys & missing) for keys in fixes.values())
         if language:
@@ -225,8 +236,9 @@ def check(seed):
     if game.translated_from:
         games.redraw_some(rng, sorted(min(names) for names in model.names_by_file().values()))
     results, originals = model.survey(game)
-    fixes = possible_fixes(game, results)
-    reports = ""
+    possible = possible_fixes(game, results)
+    fixes = {place: fixed for place, fixed in possible.items() if not mixes_up_faces(game, place, fixed)}
+    reports = RULED_OUT if fixes != possible else ""
     for language in [None, rng.choice(list(game.languages))]:
         check_combinations(game, model.for_language(results, language), language)
         jobs = list(csv.DictReader(run("work", language)[1].splitlines()))
@@ -269,6 +281,7 @@ never_seen = {
     "Broken links",
     "something else always comes first",
     report.CANT_TELL,
+    RULED_OUT,
 }
 
 start = os.getcwd()

@@ -1,4 +1,5 @@
 """Makes a random game in the working folder: its card list, its fallback order and its art."""
+import contextlib
 import csv
 import itertools
 import json
@@ -116,6 +117,8 @@ def build_art(rng, places):
         "notes": 0.5,
     }
     files = []
+    if rng.random() < 0.25:
+        link_to_stand_in(rng, places)
     for _ in range(2 + int(len(places) * rng.choice([0.1, 0.5, 1.5]))):
         add_entry(rng, rng.choices(list(weights), weights.values())[0], places, files)
 
@@ -129,6 +132,19 @@ def build_art(rng, places):
     if rng.random() < 0.15 and os.path.isdir("art/" + top):
         os.rename("art/" + top, f"art/{top}-v2")
         os.symlink(top + "-v2", "art/" + top)
+
+
+def link_to_stand_in(rng, places):
+    """Links several pictures to one that's empty or absent, and may be named like one of them."""
+    top, _, _, name = rng.choice(places).split("/", 3)
+    stand_in = "art/" + rng.choice([f"{top}/todo.png", f"{top}/{name}", f"{top}/not-{name}", os.path.basename(name)])
+    for path in [stand_in] * rng.randint(0, 1) + ["art/" + place for place in some_of(rng, places, most=12)]:
+        with contextlib.suppress(FileExistsError, NotADirectoryError, FileNotFoundError):  # Something's in the way.
+            os.makedirs(os.path.dirname(path), exist_ok=True)
+            if path == stand_in:
+                open(path, "x").close()
+            else:
+                os.symlink(os.path.relpath(stand_in, os.path.realpath(os.path.dirname(path))), path)
 
 
 def redraw_some(rng, paths):
