@@ -15,6 +15,8 @@
 12. In a survey of one language, each of its combinations has the same result as in a survey of all.
 13. A survey exits with 0 only if every language that it was asked for passes.
 14. A survey never gives a verdict after skipping something that it listed.
+15. No job's picture would by itself put right both a face and a side with a different picture name,
+    unless its path ends in the whole picture name of a side that it would put right.
 
 ## Other rules
 - An edition is a list of expansion folders. It has the cards of those expansions, and looks for
@@ -80,6 +82,9 @@
   stop a search that falls back today, as when a card's broken link leads there. That rules the
   folder out for every card's jobs, and what only such a picture could put right is left over until
   that's mended.
+- Rule 15 goes only by the missing combinations that a picture would put right, and not by other sides
+  that link to it. What only such a picture could put right is left over, as when two subfolders link
+  to one. A picture that's ruled out plays no part in the order of equal counts.
 - Between equal counts, the picture that spoils the fewest combinations comes first, then the one
   that's earliest in the fallback orders, and then the first by name. With `--language`, a picture in
   a shared folder comes ahead of all that.

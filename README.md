@@ -25,6 +25,17 @@ list, both as CSV.
 It exits with 0 if the art passes, 1 if a combination is missing or a deck fails, 2 if an input is
 wrong or unreadable, and 3 if output was lost. A closed pipe, as with `| head`, ends it with 141.
 
+## Cards that link to one stand-in
+The work list never asks for a picture that would by itself put right both a face and any side with a
+different picture name. So if the faces a.png, b.png and c.png each link to an empty or absent
+todo.png, there's a job for each link, with a caution to delete it first, and none for todo.png.
+That goes by every language's combinations, even with `--language`. The list's order and counts go by
+the pictures that may still be asked for.
+
+The exception is a picture whose path ends in the whole picture name of one of those sides. If a
+reprint's b.png links to the original's empty a.png, one job for a.png does for both. Backs alone may
+share a job too, and so may sides with one picture name.
+
 ## Checking one language before its release
 Add `--language NAME`, with a name from the fallback order's `languages`:
 

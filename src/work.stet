@@ -3,7 +3,7 @@
 // A *spot* is a real path at which a new picture would change what some combination gets.
 part proofs/work
 
-import ./cards { PictureNames }
+import ./cards { PictureNames, Side }
 import ./fallbacks { Fallbacks, View }
 import ./survey { Resolved }
 import ./tree { Lookup, Tree, is_in_folder, top_folder }
@@ -56,7 +56,7 @@ type Spot {
 type Pick { spot: Size, fixed: List<Size> }
 
 // The paths at which a picture may be asked for.
-pub type Places { names: PictureNames, not_folders: Set<Text> }
+pub type Places { names: PictureNames, not_folders: Set<Text>, stand_ins: Set<Text> }
 
 pub fn Places.new(resolved: [Resolved], views: [View], names: PictureNames) -> Places {
   // A folder is ruled out exactly if some combination looks for a picture there, and falls back.
@@ -69,6 +69,10 @@ pub fn Places.new(resolved: [Resolved], views: [View], names: PictureNames) -> P
     }
   }
 
+  claim every path: Text {
+    result.stand_ins.has(path) == mixes_up_faces(resolved, views, path)
+  }
+
   var not_folders = Set<Text>()
   for found in resolved {
     is_passed = passed_folders(found, views)
@@ -77,7 +81,70 @@ pub fn Places.new(resolved: [Resolved], views: [View], names: PictureNames) -> P
     }
   }
 
-  Places { names, not_folders }
+  Places { names, not_folders, stand_ins: find_stand_ins(resolved, views) }
+}
+
+// The paths at which one picture would mix up faces, as when several cards link to one todo.png.
+fn find_stand_ins(resolved: [Resolved], views: [View]) -> Set<Text> {
+  claim every path: Text { result.has(path) == mixes_up_faces(resolved, views, path) }
+
+  // The picture name of one face that each path would put right, and isn't named for. Only a link
+  // leads to such a path, so there are few.
+  var face_at = Map<Text, Text>()
+  for found in resolved {
+    if found.side.facing != :face { continue }
+    for path in paths_that_help(found, views, path => not is_named_for(path, found.side)) {
+      face_at[path] = found.side.picture
+    }
+  }
+
+  var mixed = Set<Text>(), named = Set<Text>()
+  for found in resolved {
+    for path in paths_that_help(found, views, path => face_at.has(path)) {
+      if is_named_for(path, found.side) { named.add(path) }
+      if face_at[path] != found.side.picture { mixed.add(path) }
+    }
+  }
+
+  mixed.difference(named)
+}
+
+// Whether a path ends in a side's whole picture name.
+fn is_named_for(path: Str, side: Side) -> Bool {
+  claim result == (path == side.picture or path.ends_with("/" + side.picture))
+
+  path.strip_suffix(side.picture) is some(folder) and (folder.is_empty() or folder.ends_with("/"))
+}
+
+// Of the paths that are wanted, those where a picture would put this side right in some view.
+fn paths_that_help(found: Resolved, views: [View], is_wanted: fn(Str) -> Bool) -> List<Text> {
+  claim every path: Text {
+    result.has(path) == (is_wanted(path) and helps(found, views, path))
+  }
+
+  var paths = Set<Text>()
+  for lookup in found.lookups {
+    for path in lookup.trail {
+      if is_wanted(path) { paths.add(path) }
+    }
+  }
+
+  paths.keys().filter(path => would_help(found, views, path))
+}
+
+fn would_help(found: Resolved, views: [View], path: Str) -> Bool {
+  claim result == helps(found, views, path)
+
+  for at, view in views {
+    if found.outcomes[at] is not some(:missing(_)) { continue }
+    if found.side.has_text and top_folder(path) != view.language { continue }
+    for folder in view.search {
+      if found.lookups[folder].trail.has(path) { return true }
+      if found.lookups[folder].target is not :nothing { break }
+    }
+  }
+
+  false
 }
 
 // Whether one of a side's combinations gets as far as this folder, and finds nothing there.
@@ -116,7 +183,7 @@ fn passed_folders(found: Resolved, views: [View]) -> List<Bool> {
 // folder where the game looks for a picture would stop its search.
 fn Places.allows(self, path: Str) -> Bool {
   claim result
-    == (@names.is_picture(path) and every folder in @not_folders {
+    == (@names.is_picture(path) and not @stand_ins.has(path) and every folder in @not_folders {
       not (path.starts_with(folder) and path.get(folder.size) == '/')
     })
 
@@ -124,7 +191,7 @@ fn Places.allows(self, path: Str) -> Bool {
     if byte == '/' and @not_folders.has(path[..at]) { return false }
   }
 
-  @names.is_picture(path)
+  @names.is_picture(path) and not @stand_ins.has(path)
 }
 
 pub spec data Combination { found: Resolved, view: View }

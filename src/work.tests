@@ -47,6 +47,61 @@ test "a placeholder counts for all the links that lead to it" {
   expect work_for("A,,a.png,,,", lines) == ["4 store/a.png"]
 }
 
+test "a stand-in isn't asked for if it would be a face and a side with another name" {
+  (rows, stand_in, is_asked_for) = each(
+    ("A,,a.png,,,\nB,,b.png,,,", "todo.png", false),
+    ("A,,a.png,b.png,,", "todo.png", false),
+    // That ends in a.png, but not as a whole name.
+    ("A,,a.png,,,\nB,,b.png,,,", "extra.png", false),
+    ("A,,a.png,,,\nB,,b.png,,,\nC,,c.png,,,", "c.png", false),  // It wouldn't put C right.
+    ("A,,a.png,,,\nB,,b.png,,,", "a.png", true),
+    ("A,,a.png,b.png,,", "b.png", true),
+    ("A,,c.png,a.png,,\nB,,c.png,b.png,,", "todo.png", true),
+    ("A,,a.png,a.png,,\nB,,a.png,,,", "todo.png", true),
+  )
+  path = "{each("", "store/")}{stand_in}"
+  lines: List<Text> = [
+    "{path} empty",
+    "en/base/1x/a.png -> ../../../{path}",
+    "en/base/1x/b.png -> ../../../{path}",
+    "de/base/1x/a.png -> ../../../{path}",
+    "de/base/1x/b.png -> ../../../{path}",
+  ]
+  jobs = work_for(rows, lines.map(line => line[..]))
+  expect jobs.any(job => job.ends_with(" {path}")) == is_asked_for
+  expect not jobs.any(job => job.ends_with("left over"))
+}
+
+test "a reprint that links to its original's placeholder shares its job" {
+  lines: List<Str> = ["common/base/1x/a.png empty", "common/base/1x/b.png -> a.png"]
+  expect work_for("A,,a.png,,,\nB,,b.png,,,", lines) == ["8 common/base/1x/a.png"]
+}
+
+test "a stand-in is ruled out by any language's combinations, but only those that it puts right" {
+  lines: List<Str> = [
+    "common/todo.png empty",
+    "en/base/1x/a.png -> ../../../common/todo.png",
+    "de/base/1x/a.png",
+    "en/base/1x/b.png",
+    "de/base/1x/b.png -> ../../../common/todo.png",
+  ]
+  expect work_for("A,,a.png,,,\nB,,b.png,,,", lines, language: "en") == ["2 en/base/1x/a.png"]
+
+  // A shared picture can't put German text right.
+  expect work_for("A,,a.png,,,\nB,,b.png,,yes,", lines, language: "en") == ["2 common/todo.png"]
+}
+
+test "what only a stand-in could put right is left over" {
+  lines: List<Str> = [
+    "en/base/1x/x -> ../../../store",
+    "en/base/1x/y -> ../../../store",
+    "store/a.png empty",
+    "de -> en",
+  ]
+  expect work_for("A,,x/a.png,,,\nB,,y/a.png,,,", lines, language: "en")
+    == ["1 en/seas/1x/x/a.png", "1 en/seas/1x/y/a.png", "2 left over"]
+}
+
 test "no picture can mend a folder that links to another language" {
   expect work_for("A,,a.png,,yes,", ["en/base/1x/a.png", "de -> en"]) == ["2 left over"]
 }
