@@ -91,16 +91,54 @@ fn find_stand_ins(resolved: [Resolved], views: [View]) -> Set<Text> {
   // The picture name of one face that each path would put right, and isn't named for. Only a link
   // leads to such a path, so there are few.
   var face_at = Map<Text, Text>()
-  for found in resolved {
+  for at, found in resolved {
+    invariant has_faces(face_at, resolved[..at], views)
+
     if found.side.facing != :face { continue }
-    for path in paths_that_help(found, views, path => not is_named_for(path, found.side)) {
+    paths = paths_that_help(found, views, path => not is_named_for(path, found.side))
+    spec had = face_at
+    for done, path in paths {
+      invariant every other: Text {
+        face_at.get(other)
+          == if paths[..done].has(other) { some(found.side.picture) } else { had.get(other) }
+      }
+
       face_at[path] = found.side.picture
     }
   }
 
   var mixed = Set<Text>(), named = Set<Text>()
-  for found in resolved {
-    for path in paths_that_help(found, views, path => face_at.has(path)) {
+  for at, found in resolved {
+    invariant every path: Text {
+      named.has(path)
+        == (face_at.has(path) and any earlier in resolved[..at] {
+          helps(earlier, views, path) and ends_in_name(path, earlier.side)
+        })
+    }
+
+    invariant every path: Text {
+      mixed.has(path)
+        == (face_at.get(path) is some(face) and any earlier in resolved[..at] {
+          helps(earlier, views, path) and earlier.side.picture != face
+        })
+    }
+
+    paths = paths_that_help(found, views, path => face_at.has(path))
+    spec were_named = named
+    spec were_mixed = mixed
+    for done, path in paths {
+      invariant every other: Text {
+        named.has(other)
+          == (were_named.has(other)
+            or (paths[..done].has(other) and ends_in_name(other, found.side)))
+      }
+
+      invariant every other: Text {
+        mixed.has(other)
+          == (were_mixed.has(other)
+            or (paths[..done].has(other) and face_at.get(other) != found.side.picture))
+      }
+
       if is_named_for(path, found.side) { named.add(path) }
       if face_at[path] != found.side.picture { mixed.add(path) }
     }
@@ -111,7 +149,7 @@ fn find_stand_ins(resolved: [Resolved], views: [View]) -> Set<Text> {
 
 // Whether a path ends in a side's whole picture name.
 fn is_named_for(path: Str, side: Side) -> Bool {
-  claim result == (path == side.picture or path.ends_with("/" + side.picture))
+  claim result == ends_in_name(path, side)
 
   path.strip_suffix(side.picture) is some(folder) and (folder.is_empty() or folder.ends_with("/"))
 }
@@ -123,8 +161,19 @@ fn paths_that_help(found: Resolved, views: [View], is_wanted: fn(Str) -> Bool) -
   }
 
   var paths = Set<Text>()
-  for lookup in found.lookups {
-    for path in lookup.trail {
+  for at, lookup in found.lookups {
+    invariant every path: Text {
+      paths.has(path)
+        == (is_wanted(path) and any earlier in found.lookups[..at] { earlier.trail.has(path) })
+    }
+
+    spec had = paths
+    for done, path in lookup.trail {
+      invariant every other: Text {
+        paths.has(other)
+          == (had.has(other) or (is_wanted(other) and lookup.trail[..done].has(other)))
+      }
+
       if is_wanted(path) { paths.add(path) }
     }
   }
@@ -252,10 +301,12 @@ pub spec fn mixes_up_faces(resolved: [Resolved], views: [View], path: Str) -> Bo
     }
   })
     and every found in resolved {
-      if helps(found, views, path) {
-        path != found.side.picture and not path.ends_with("/" + found.side.picture)
-      }
+      if helps(found, views, path) { not ends_in_name(path, found.side) }
     }
+}
+
+spec fn ends_in_name(path: Str, side: Side) -> Bool {
+  path == side.picture or path.ends_with("/" + side.picture)
 }
 
 spec fn is_done_by(wanted: Combination, jobs: [Job]) -> Bool {

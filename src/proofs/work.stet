@@ -300,3 +300,21 @@ proof fn picks_are_complete(
   gain_is_worth(needs, missing, places, spots, picks, list.jobs)
   fixed_is_done(needs, missing, places, spots, picks, list.jobs)
 }
+
+// Whether each path that would put right a face, and isn't named for it, has one such face's name.
+spec fn has_faces(face_at: Map<Text, Text>, resolved: [Resolved], views: [View]) -> Bool {
+  (every path, name in face_at {
+    any found in resolved {
+      found.side.facing == :face and found.side.picture == name and helps(found, views, path)
+    }
+  })
+    and every found in resolved {
+      every path: Text {
+        if found.side.facing == :face
+            and helps(found, views, path)
+            and not ends_in_name(path, found.side) {
+          face_at.has(path)
+        }
+      }
+    }
+}
