@@ -1107,6 +1107,26 @@ test "another language's mistake, or a file of its that can't be read, still sto
   })
 }
 
+test "blank rows are ignored wherever they are, but count as lines" with scenarios {
+  pictures: List<(Str, Str)> = [
+    ("common/base/1x/harbour.png", "boats"),
+    ("common/base/1x/raid.png", "axes"),
+  ]
+  with_own_game("", english_and_french, pictures, () => {
+    harbour = "Harbour,base,harbour.png,,no,\n"
+    write_file(
+      "cards.csv",
+      ",,,,,\n \n{heading} ,,,,,\n{harbour},,\n \nRaid,base,raid.png,,no,\n, ,,,,,,,\n",
+    )
+    expect run_command(command) == CommandResult {
+      stdout: "PASSED. Combinations missing: 0 of 4. Hidden decks failing: 0 of 0.\n",
+    }
+
+    write_file("cards.csv", ",,,,,\n{heading}{harbour} ,,,,,\n,base,raid.png,,no,\n")
+    expect run_command(command) == refusal("cards.csv: a card has no name, on line 5")
+  })
+}
+
 test "input that can't be read or understood is named" with scenarios {
   with_game(() => {
     expect run_command("x order.json art") == refusal("x: no such file or folder")
