@@ -207,6 +207,60 @@ test "a spreadsheet's blank row is passed over, but not a card that has lost its
   expect mistake_in("A,,a,,,\n,,,,,events") == "a card has no name"
 }
 
+table BlankCell | text: Str {
+  empty         | ""
+  spaces        | "  "
+  tab           | "\t"
+  no_break      | "\u{a0}"
+  quoted        | "\"\""
+  two_lines     | "\" \n\""
+}
+
+data BlankRow { above: u8, cells: List<BlankCell> }
+
+// Returns the sides, or else the refusal and the line that it gives.
+fn outcome_of(source: Str) -> (List<Side>, Text, Int?) {
+  sides = parse(source, small_game()) catch e {
+    (problem, line) = e.message.cut_text(", on line ")
+    return ([], problem, line?.to_int())
+  }
+
+  (sides, "", none)
+}
+
+test "blank rows change nothing but the line in a refusal" (blanks: List<BlankRow>) {
+  headings = heading.trim_end()
+  cases: List<(List<Str>, Int?)> = [  // The rows, and the one whose line is given.
+    ([headings, "\"A\r\n \n,,\nZ\",,a,,,", "B,,b,,,"], none),
+    ([headings], none),
+    ([headings, "A,,a,,,", "A,,a,,,"], none),
+    ([headings, "\"A\n\",,a,,,", " ,,b,,,", "C,,c,,,"], 2),
+    ([headings + ",artist", ",,,,,,Ann"], 1),
+    ([headings, "A,,a,,,", "B,,b"], 2),
+    ([headings, "A,,a\"b,,,", "B,,b,,,"], 1),
+    (["card,face", "A,a"], 0),
+    (["card,card"], 0),
+    (["\"card"], 0),
+  ]
+  (rows, faulty) = cases[each(0..cases.size)]
+  (start, ending) = each(("", "\n"), ("\u{feff}", "\r\n"))
+
+  var padded: Text = start, line: Int? = none
+  for at in 0..=rows.size {
+    for blank in blanks {
+      if blank.above % (rows.size + 1) != at { continue }
+      padded.add(blank.cells.map(cell => cell.text).join(",") + ending)
+    }
+
+    if at == faulty { line = padded.count("\n") + 1 }
+    if rows.get(at) is some(row) { padded.add(row + ending) }
+    if rows.get(at) == "\"card" { break }  // What follows would be inside the quotes.
+  }
+
+  (sides, problem, _) = outcome_of(start + rows.join(ending))
+  expect outcome_of(padded) == (sides, problem, line)
+}
+
 test "a row may be of any length" {
   deck = "sea{" ".repeat(1 << 20)}events"
   expect sides_of("A,,a,b,,{deck}\nB,,a,b,,{deck}").size == 4
