@@ -17,6 +17,7 @@
 14. A survey never gives a verdict after skipping something that it listed.
 15. No job's picture would by itself put right both a face and a side with a different picture name,
     unless its path ends in the whole picture name of a side that it would put right.
+16. Adding blank rows to a card list changes nothing but the line numbers in a refusal.
 
 ## Other rules
 - An edition is a list of expansion folders. It has the cards of those expansions, and looks for
@@ -59,6 +60,10 @@
 - A picture that the game shows in the wrong language, or untranslated, still counts as used.
 - While a combination's search stops at a link out of the art folder, nothing is called unused, and
   the report says that it can't tell.
+- In a blank row, any Unicode white space counts as a space, such as a tab, a no-break space or a line
+  break in quotes. A row with something in just an ignored column isn't blank.
+- A refusal's line is a line of the file, so it counts line breaks in quotes too. For a row with no
+  card's name, it's the line on which that row starts.
 - A card list is refused if two decks' names differ only in capitals, spacing, invisible marks or
   how an accent is encoded. Spacing of any kind is ignored, but digits of any script with spacing
   between them are separate numbers. An invisible mark isn't spacing. I, i, İ and ı are one letter.

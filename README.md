@@ -61,8 +61,9 @@ read, so a mistake or an unreadable file in one of them stops the survey with 2.
 ## What it reads
 **The art folder** holds `LANGUAGE/EXPANSION/RESOLUTION/PICTURE`, as in `de/seas/2x/storm.svg`.
 
-**The card list** is CSV with these columns. Any others are ignored, and so are blank rows. No two
-columns may have the same heading.
+**The card list** is CSV with these columns. Any others are ignored. No two columns may have the same
+heading. A row whose cells are all empty or spaces is ignored too, wherever it is and however many cells
+it has. Any other row with no card's name is refused with its line number, which counts the blank rows.
 
 | Column | Holds |
 |-|-|

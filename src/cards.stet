@@ -52,10 +52,10 @@ pub fn parse(source: Str, fallbacks: Fallbacks) -> List<Side> {
     every side in result { not is_alone_in_deck(side, result) }
   }
 
+  (cleared, row_lines) = clear_blank_rows(source)
   rows = csv.decode_with<Row>(
-    source,
-    csv.Options { max_row_bytes: source.size },
-    skip_empty_rows: true,
+    cleared,
+    csv.Options { max_row_bytes: source.size + 1 },  // The reader ends an unfinished last line.
     records: csv.RecordOptions {
       allow_missing: ["face_same_in", "back_same_in"],
       trim_cells: true,
@@ -67,8 +67,12 @@ pub fn parse(source: Str, fallbacks: Fallbacks) -> List<Side> {
   if rows.is_empty() { fail Mistake { message: "there are no cards" } }
 
   var sides = List<Side>(), names = Set<Text>()
-  for row in rows {
-    if row.card.is_empty() { fail Mistake { message: "a card has no name" } }
+  card_lines = row_lines[1..]  // The first row is the headings.
+  for at, row in rows {
+    if row.card.is_empty() {
+      fail Mistake { message: "a card has no name, on line {card_lines[at]}" }
+    }
+
     if names.has(row.card) { fail row.mistake("it's listed twice") }
     names.add(row.card)
     sides.append(row.sides(fallbacks))
@@ -77,6 +81,25 @@ pub fn parse(source: Str, fallbacks: Fallbacks) -> List<Side> {
   validate_deck_names(rows)
   validate_deck_sizes(sides)
   sides
+}
+
+// Turns each row that has nothing but spaces into empty lines, which the CSV reader counts and
+// passes over. Also returns the line on which each other row starts.
+fn clear_blank_rows(source: Str) -> (Text, List<Size>) {
+  var lines = source.split('\n').list(), row_lines = List<Size>()
+  var reader = csv.reader(source, ',')
+
+  // Bad CSV is left for decoding to refuse, which may find a mistake in the headings first.
+  while reader.next() catch _ { false } {
+    if reader.row.all(cell => unicode.trim(cell).is_empty()) {
+      line_breaks = reader.row.sum(cell => cell.count("\n"))
+      for line in reader.line..=reader.line + line_breaks { lines[line - 1] = "" }
+    } else {
+      row_lines.push(reader.line)
+    }
+  }
+
+  (lines.join("\n"), row_lines)
 }
 
 // A deck that's typed in two ways would be checked in two halves, and each could pass alone.

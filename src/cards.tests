@@ -47,7 +47,7 @@ test "a card is in the editions that have its expansion" {
 
 test "a mistake is refused, and named" {
   expect mistake_in("") == "there are no cards"
-  expect mistake_in(",,a,,,") == "a card has no name"
+  expect mistake_in(",,a,,,") == "a card has no name, on line 2"
   expect mistake_in("A,,a,,,\nA,,b,,,") == "card A: it's listed twice"
   expect mistake_in("A,,a,,x,") == "card A: text must be yes, face, back, no or blank"
   expect mistake_in("A,sea,a,,,") == "card A: no edition has the expansion sea"
@@ -204,7 +204,7 @@ test "a spreadsheet's blank row is passed over, but not a card that has lost its
   blank = each("", ",,,,,")
   expect sides_of("A,,a,,,\n{blank}\nB,,b,,,\n{blank}\n") == sides_of("A,,a,,,\nB,,b,,,")
   expect mistake_in(blank) == "there are no cards"
-  expect mistake_in("A,,a,,,\n,,,,,events") == "a card has no name"
+  expect mistake_in("A,,a,,,\n,,,,,events") == "a card has no name, on line 3"
 }
 
 table BlankCell | text: Str {
@@ -221,8 +221,9 @@ data BlankRow { above: u8, cells: List<BlankCell> }
 // Returns the sides, or else the refusal and the line that it gives.
 fn outcome_of(source: Str) -> (List<Side>, Text, Int?) {
   sides = parse(source, small_game()) catch e {
-    (problem, line) = e.message.cut_text(", on line ")
-    return ([], problem, line?.to_int())
+    (problem, some(rest)) = e.message.cut_text(", on line ") else return ([], e.message, none)
+    (line, hint) = rest.cut(' ')
+    return ([], problem + (hint else ""), line.to_int())
   }
 
   (sides, "", none)
