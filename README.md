@@ -152,10 +152,12 @@ The rules below are proved for any card list, fallback order and art folder. In 
 one language, edition and screen, and a *top folder* is one such as de/ or common/.
 
 They all rely on these jobs, which are only tested:
-- **Reading the inputs.** That includes which sides bear text, each card's deck, making a setting for
-  every language, edition and screen, each setting's order of folders, and each language's sources.
-- **Reading the disk.** That's listing the art folder, joining a folder to a picture's name, and
-  taking a file's SHA-256. Two files count as the same bytes if they have the same SHA-256.
+- **Reading the inputs.** That includes the command line, blank rows, which sides bear text, each
+  card's deck and which decks' names read the same, making a setting for every language, edition and
+  screen, each setting's order of folders, and each language's sources.
+- **Reading the disk.** That's reading a folder's names, finding what each one is, joining a folder
+  to a picture's name, and taking a file's SHA-256. Two files count as the same bytes if they have
+  the same SHA-256.
 - **Following symbolic links.** Where one leads is only tested, and so is which links are on the way.
 - **Printing.** The proofs reach the findings and the exit code, but not the text of the report, the
   sheets or a refusal.
@@ -166,12 +168,14 @@ They all rely on these jobs, which are only tested:
 | If the search finds a picture, a side without text passes. A side with text passes exactly when the file is in its own language's folder, has no hard link elsewhere in the art folder, and isn't untranslated. | |
 | A side with text that would otherwise pass is untranslated exactly when it has the same bytes as a regular file in a source's folder, unless the card list allows that. What a link in that folder leads to doesn't count. A file is opened for this only if its size could make a match. | Which original is named, and the counts under `Translations`. |
 | A hidden deck passes in a setting exactly when all of its cards there have backs that pass, and those are the same bytes. | |
-| The survey passes exactly when nothing is missing and no deck fails. With `--language`, that's in just that language's settings, and the rules above are the same. Once its command line is accepted, the program exits with 0 only if the survey passes, and with 1 only if it doesn't. | Choosing between 2 and 3 when something goes wrong. |
+| The survey passes exactly when nothing is missing and no deck fails. With `--language`, that's in just that language's settings, and the rules above are the same. Once its command line is accepted, the program exits with 0 only if the survey passes, and with 1 only if it doesn't. | Refusing a second `--language`, and choosing between 2 and 3 when something goes wrong. |
 | No survey is made if only one card names some hidden deck, if a source's folder is itself a symbolic link, or if `--language` names a language that the fallback order doesn't have. | That good inputs are accepted. |
+| No survey is made unless it has an entry for every name that was read from a folder, and has read the names of every folder among those entries. | That a name that's gone is refused and named, and noticing a folder that has been replaced. |
 | A card's face is noticed as shared exactly when some edition also has a card of a different expansion with that face. | |
 | A file that a search stops at is never called unused, even if it's in the wrong language, or only a language that wasn't asked for shows it. Nothing is called unused while any search stops at a link out of the art folder. | Which unused pictures `--language` lists. |
 | Every empty picture is noticed, even behind a link. So is every symbolic link that's broken, leaves the art folder, or leads from inside one top folder to something inside another that isn't shared. `--language` keeps just those in its own folder or a shared one, or that stand for such a folder. | The notices of hard links, and of a top folder that links to another, as in de -> en. Which files count as pictures, besides those that cards name. |
 | A job's count is how many missing combinations its picture would put right by itself, less those counted above it. With `--language`, it counts only that language's. No count is 0. Of the pictures that may be asked for, none would do better in its turn, and none would put right what's left over. | Which pictures are ruled out because their new folder would stop a search. The order of equal counts, the cards that a job names, and its warnings, such as that it would spoil another language's text. |
+| No job's picture would by itself put right both a face and a side with a different picture name, going by every language, unless its path ends in the whole picture name of a side that it would put right. No other picture is ruled out on that account. | |
 | The advice on hidden decks never asks one picture to match different backs, even across decks. If the decks don't clash, it asks for a match with each one that a picture can match. | Which decks and settings a job's advice goes by, and the caution that's given when decks clash. |
 
 Doing every job isn't proved to make the survey pass, and sometimes it doesn't. A job's advice on
@@ -186,6 +190,7 @@ test/against_kernel.py builds random games on the real disk, each with its own l
 screens, decks, sources and links. It compares each section of the report, and both sheets, with a
 model that leaves the links to Linux, for all languages and then for one. It also supplies each
 picture to check the counts, and deletes the unused ones to see that the game opens the same files.
+On a simulated disk, a test renames each thing in a small art folder at each moment of a survey.
 
 With 5,000 two-sided cards in 192 settings, or 1.9 million combinations, a survey takes about 2 s
 and 0.75 GB. If every picture is missing, it takes 5 s and 1.9 GB. That's with 208 folders to search,
