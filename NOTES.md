@@ -126,7 +126,7 @@
 - If any folder can't be listed, or a hidden deck's back or a file that's needed to find copies can't
   be read or is seen to change, the survey stops with 2 and gives no verdict.
 - A name that's gone when the survey looks at it stops the survey with 2, even if it's no picture, or
-  is another language's. So does a folder that another has replaced by the time that it's opened.
+  is another language's. So does a folder that's replaced between its first look and its opening.
 - A CSV cell that a spreadsheet would run as a formula gets a `'` in front.
 - The report shows a name's control characters, and bytes that aren't UTF-8, as U+FFFD. The sheets
   keep control characters, and write such a byte as a private-use character.

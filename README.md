@@ -123,8 +123,8 @@ with 2 and names it, rather than miss its copies.
 
 ## If the art changes during a survey
 If something that the survey has listed is gone when it comes to look at it, it stops with 2 and names
-it. So it does if a folder has been replaced by the time that it's opened, or a file by the time that
-it's read, or if a file changes while it's read. Run it again once the art is at rest.
+it. It also stops if it opens a folder or a file that's no longer the one that it first looked at, or
+if a file changes while it's read. Run it again once the art is at rest.
 
 It takes no snapshot, though, so these changes can still go unseen, and the verdict can then be wrong:
 - Something is added to a folder, or moved into one, whose names have already been read. If it's moved
